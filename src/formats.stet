@@ -1,0 +1,142 @@
+// The checker's own scan of a printf format. It finds where each placeholder is, which the C
+// library doesn't report. A placeholder is %[N$][flags][width][.precision][length]letter.
+import scan { Scanner }
+import ./kinds { Kind }
+
+// printf keeps argument numbers, widths and precisions in an int.
+const int_max = 2_147_483_647
+
+// An argument's position in the call, counted from 1.
+pub type Argument = Int where it >= 1
+
+// One use of an argument: a placeholder's value, or a width or a precision that's written `*`.
+pub data Read { argument: Argument, kind: Kind, is_numbered: Bool }
+
+pub type Amount = absent | fixed(Int) | star(Read)
+
+pub data Placeholder {
+  // The wording since the previous placeholder. It includes any %% and %m, which read no argument.
+  before: Text,
+  written: Text,
+  flags: Text,
+  width: Amount,
+  precision: Amount,
+  length: Text,
+  letter: Char,
+  value: Read,
+}
+
+pub data Format {
+  placeholders: List<Placeholder>,
+  after: Text,       // the wording after the last placeholder
+  error_texts: Int,  // how many times %m appears
+}
+
+pub type Mistake = unfinished | unknown | writes_memory | number_out_of_range
+pub data Malformed { written: Text, mistake: Mistake }
+
+// Returns every use of an argument, in the order that printf makes them.
+pub fn Format.reads(self) -> List<Read> {
+  var reads = List<Read>()
+  for placeholder in @placeholders {
+    if placeholder.width is :star(width) { reads.push(width) }
+    if placeholder.precision is :star(precision) { reads.push(precision) }
+    reads.push(placeholder.value)
+  }
+
+  reads
+}
+
+const digits = ascii_set("0123456789")
+const flag_characters = ascii_set("-+ #0'I")
+const length_characters = ascii_set("hlLqjzZt")
+
+// `unnumbered` counts the reads so far that had no number. Each takes the next argument.
+type Parser { input: Scanner, unnumbered: Int = 0 }
+
+fn to_c_int(written: Str) -> Int {
+  number = written.to_int() else fail Mistake.number_out_of_range
+  if number > int_max { fail Mistake.number_out_of_range }
+  number
+}
+
+// Consumes `N$` if it comes next.
+fn Parser.number(edit self) -> Argument? {
+  var ahead = @input
+  written = ahead.eat_while(digits)
+  if written.is_empty() or not ahead.eat("$") { return none }
+
+  @input = ahead
+  Argument.of(to_c_int(written)) else fail Mistake.number_out_of_range
+}
+
+fn Parser.read(edit self, number: Argument?, kind: Kind) -> Read {
+  if number is some(argument) { return Read { argument, kind, is_numbered: true } }
+
+  @unnumbered += 1
+  Read { argument: @unnumbered, kind, is_numbered: false }
+}
+
+fn Parser.amount(edit self) -> Amount {
+  if @input.eat("*") {
+    number = @number()
+    return :star(@read(number, :int))
+  }
+
+  written = @input.eat_while(digits)
+  if written.is_empty() { :absent } else { :fixed(to_c_int(written)) }
+}
+
+fn Parser.precision(edit self) -> Amount {
+  if not @input.eat(".") { return :absent }
+
+  amount = @amount()
+  if amount is :absent { :fixed(0) } else { amount }
+}
+
+// Consumes what follows the % at `start`. Returns none for %m, which prints the last error's text.
+fn Parser.placeholder(edit self, start: Size, before: Str) -> Placeholder? {
+  number = @number()
+  flags = @input.eat_while(flag_characters)
+  width = @amount()
+  precision = @precision()
+  length = @input.eat_while(length_characters)
+  letter = @input.next() else fail Mistake.unfinished
+
+  if letter == 'n' { fail Mistake.writes_memory }
+
+  names_argument = number is not none or width is :star(_) or precision is :star(_)
+  if letter == 'm' and length.is_empty() and not names_argument { return none }
+
+  kind = kinds.of_conversion(length, letter) else fail Mistake.unknown
+  value = @read(number, kind)
+  written = @input.text_since(start)
+  Placeholder { before, written, flags, width, precision, length, letter, value }
+}
+
+pub fn parse(text: Str) -> Format {
+  var parser = Parser { input: scan.new(text) }
+  var placeholders = List<Placeholder>(), wording = "", error_texts = 0
+  loop {
+    wording.add(parser.input.eat_until('%'))
+    start = parser.input.offset()
+    if not parser.input.eat("%") { return Format { placeholders, after: wording, error_texts } }
+
+    if parser.input.eat("%") {
+      wording.add("%%")
+      continue
+    }
+
+    found = parser.placeholder(start, wording) catch mistake {
+      fail Malformed { written: parser.input.text_since(start), mistake }
+    }
+
+    if found is some(placeholder) {
+      placeholders.push(placeholder)
+      wording.clear()
+    } else {
+      wording.add(parser.input.text_since(start))
+      error_texts += 1
+    }
+  }
+}

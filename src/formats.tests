@@ -1,0 +1,47 @@
+fn reads_of(text: Str) -> List<(Int, Kind)> {
+  parse(text).reads().map(read => (Int(read.argument), read.kind))
+}
+
+test "placeholders are found among the wording" {
+  format = parse("Größe: %-8.2f, 100%% in »%s« (%m)")
+  expect format.placeholders.map(found => found.before) == ["Größe: ", ", 100%% in »"]
+  expect format.placeholders.map(found => found.written) == ["%-8.2f", "%s"]
+  expect format.after == "« (%m)" and format.error_texts == 1
+}
+
+test "arguments are taken in order, stars first" {
+  expect reads_of("") == []
+  expect reads_of("%d %s") == [(1, :int), (2, :string)]
+  expect reads_of("%*.*f %c") == [(1, :int), (2, :int), (3, :double), (4, :character)]
+}
+
+test "a number chooses the argument, and a width doesn't" {
+  expect reads_of("%2$s %1$d") == [(2, :string), (1, :int)]
+  expect reads_of("%1$*3$.*2$s") == [(3, :int), (2, :int), (1, :string)]
+  expect reads_of("%02$d") == [(2, :int)]
+  expect reads_of("%02d$") == [(1, :int)]
+  expect reads_of("%2$s %d") == [(2, :string), (1, :int)]
+}
+
+test "spellings of one type are the same kind" {
+  (a, b) = each(("%d", "%i"), ("%u", "%X"), ("%f", "%lg"), ("%ls", "%S"), ("%lc", "%C"))
+  expect reads_of(a) == reads_of(b)
+}
+
+test "different C types are different kinds" {
+  all = "%hhd %hhu %hd %hu %d %u %ld %lu %lld %llu %jd %ju %zd %zu %td %tu %f %Lf %c %lc %s %ls %p"
+  expect parse(all).reads().map(read => read.kind) == Kind.all
+}
+
+test "what printf doesn't define is refused" {
+  expect parse("100%") fails Malformed { written: "%", mistake: :unfinished }
+  expect parse("%1$l") fails Malformed { written: "%1$l", mistake: :unfinished }
+  expect parse("5% über") fails Malformed { written: "% ü", mistake: :unknown }
+  expect parse("a %hn b") fails Malformed { written: "%hn", mistake: :writes_memory }
+  expect parse(
+    each("%y", "%hs", "%llld", "%5%", "%1$m", "%*m", "%*5d", "%$s", "%.-1f")
+  ) fails Malformed { mistake: :unknown, .. }
+  expect parse(
+    each("%0$d", "%2147483648$d", "%2147483648d", "%.99999999999999999999f")
+  ) fails Malformed { mistake: :number_out_of_range, .. }
+}
