@@ -1,0 +1,87 @@
+// A message whose arguments the C library and the checker's own scan agree on.
+import ./formats { Format, Malformed, Read }
+import ./glibc { Answer, CType, Glibc }
+import ./kinds { Kind }
+
+// glibc's NL_ARGMAX, which is the highest argument number that printf promises to handle.
+pub const max_arguments = 4096
+
+// `count` is the C library's, and `reads` is from the scan.
+pub type Message {
+  pub readonly format: Format,
+  pub readonly reads: List<Read>,
+  pub readonly count: Size,
+}
+  // The count is bounded, and it's the highest argument that the scan found.
+  claim @count <= 4096
+  claim every read in @reads { read.argument <= @count }
+  claim @count == 0 or any read in @reads { read.argument == @count }
+
+pub type Unreadable =
+  | zero_byte
+  | malformed(Malformed)
+  | too_many_arguments(reported: u64)
+  | counts_differ(reported: Int, scanned: Int)
+  | types_differ(argument: Int, reported: CType, scanned: CType)
+
+// What parse_printf_format should report for each kind on a 64-bit machine. It's coarser than the
+// scan. It even takes %ls for %s, so its answer alone would pass a translation that swaps those.
+table reported_as(kind: Kind, letter: Char) -> CType {
+  :signed_char or :unsigned_char or :character | _   => :char
+  :short or :unsigned_short                    | _   => :short
+  :int or :unsigned_int                        | _   => :int
+  :long or :unsigned_long                      | _   => :long
+  :long_long or :unsigned_long_long            | _   => :long
+  :intmax or :uintmax or :ssize or :size       | _   => :long
+  :ptrdiff or :unsigned_ptrdiff                | _   => :long
+  :double                                      | _   => :double
+  :long_double                                 | _   => :long_double
+  :wide_character                              | 'C' => :wide_char
+  :wide_character                              | _   => :char
+  :wide_string                                 | 'S' => :wide_string
+  :string or :wide_string                      | _   => :string
+  :pointer                                     | _   => :pointer
+}
+
+// If an argument is read more than once, the C library reports its last use.
+fn expected_types(format: Format, count: Size) -> List<CType> {
+  var types = List.filled(count, CType.unused)
+  for placeholder in format.placeholders {
+    if placeholder.width is :star(width) { types[width.argument - 1] = :int }
+    if placeholder.precision is :star(precision) { types[precision.argument - 1] = :int }
+    types[placeholder.value.argument - 1] = reported_as(placeholder.value.kind, placeholder.letter)
+  }
+
+  types
+}
+
+fn confirm(take format: Format, answer: Answer) -> Message {
+  claim if succeeds { result.count == answer.count and result.format == old format }
+  claim if succeeds { result.reads == result.format.reads() }
+  claim if succeeds { answer.types == expected_types(result.format, result.count) }
+
+  if answer.count > max_arguments { fail Unreadable.too_many_arguments(answer.count) }
+  count = Size(answer.count)
+
+  reads = format.reads()
+  scanned = reads.map(read => Int(read.argument)).max() else 0
+  if count != scanned { fail Unreadable.counts_differ(count, scanned) }
+  if answer.types.size != count { fail Unreadable.counts_differ(answer.types.size, scanned) }
+
+  for index, expected in expected_types(format, count) {
+    reported = answer.types[index]
+    if reported != expected { fail Unreadable.types_differ(index + 1, reported, expected) }
+  }
+
+  Message { format, reads, count }
+}
+
+pub fn Message.parse(text: Str) -> Message {
+  claim if succeeds { Glibc.parse_printf_format(format: text) called }
+
+  // C would see only what comes before a zero byte.
+  if text.has(0) { fail Unreadable.zero_byte }
+
+  format = formats.parse(text) catch malformed { fail Unreadable.malformed(malformed) }
+  confirm(format, Glibc.parse_printf_format(text, max_arguments))
+}

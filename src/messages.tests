@@ -1,0 +1,96 @@
+test "the C library and the scan agree on every conversion" {
+  conversion = each(
+    "hhd",
+    "hhu",
+    "hd",
+    "hx",
+    "d",
+    "i",
+    "u",
+    "o",
+    "X",
+    "ld",
+    "lu",
+    "lld",
+    "llx",
+    "jd",
+    "ju",
+    "zd",
+    "zu",
+    "Zu",
+    "td",
+    "tu",
+    "f",
+    "lE",
+    "g",
+    "a",
+    "Lf",
+    "llf",
+    "c",
+    "lc",
+    "C",
+    "s",
+    "ls",
+    "S",
+    "p",
+  )
+  expect Message.parse("%{conversion}").count == 1
+  expect Message.parse("%3$-*1$.*2${conversion} %m %%").count == 3
+}
+
+test "the count is bounded" {
+  expect Message.parse("%d".repeat(4096)).count == 4096
+  expect Message.parse("%d".repeat(4097)) fails :too_many_arguments(4097)
+  expect Message.parse("%2147483647$d") fails :too_many_arguments(2_147_483_647)
+}
+
+test "a zero byte can't hide a placeholder from C" {
+  expect Message.parse("a\0%s") fails :zero_byte
+}
+
+// `answer_next` stands in for the C library.
+test "a wrong answer from C is refused" {
+  Glibc.parse_printf_format.answer_next(Answer { count: u64.max_value(), types: [] })
+  expect Message.parse("%d") fails :too_many_arguments(_)
+
+  Glibc.parse_printf_format.answer_next(Answer { count: 2, types: [:int, :int] })
+  expect Message.parse("%d") fails :counts_differ(2, 1)
+
+  Glibc.parse_printf_format.answer_next(Answer { count: 0, types: [] })
+  expect Message.parse("%d") fails :counts_differ(0, 1)
+
+  Glibc.parse_printf_format.answer_next(Answer { count: 1, types: [] })
+  expect Message.parse("%d") fails :counts_differ(0, 1)
+
+  // glibc 2.36 gives this answer, and its printf then cuts %1$Ld down to an int.
+  Glibc.parse_printf_format.answer_next(Answer { count: 1, types: [:int] })
+  expect Message.parse("%Ld") fails :types_differ(1, :int, :long)
+}
+
+table Fragment | text: Str {
+  percent      | "%"
+  int          | "%d"
+  string       | "%s"
+  first        | "1$"
+  third        | "3$"
+  zero         | "0"
+  space        | " "
+  star         | "*"
+  point        | "."
+  long         | "l"
+  short        | "h"
+  d            | "d"
+  s            | "s"
+  f            | "f"
+  m            | "m"
+  accent       | "é"
+}
+
+test "whatever the scan accepts, the C library agrees with" (fragments: List<Fragment>) {
+  text = fragments.map(fragment => fragment.text).join("")
+  format = formats.parse(text) catch _ { return }
+  expect Message.parse(text).format == format
+
+  pieces = format.placeholders.map(found => found.before + found.written)
+  expect pieces.join("") + format.after == text
+}
