@@ -1,0 +1,142 @@
+// Decides whether a translation is safe to print with the arguments of its original.
+import ./formats { Amount, Argument, Placeholder, Read }
+import ./kinds { Kind }
+import ./messages { Message, Unreadable }
+
+pub type Fault =
+  | unreadable(Unreadable)
+  | mixed_numbering
+  | two_types(read: Read, other: Kind)
+  | stray_percent(written: Text)
+  | extra_argument(read: Read, passed: Size)
+  | wrong_type(read: Read, passed: Kind)
+  | left_out(argument: Int)
+  | wrong_stars(written: Text)
+  | error_texts(translated: Int, original: Int)
+
+// An original message that says, with no gap or conflict, what the program passes.
+pub type Original { pub readonly message: Message, pub readonly passed: List<Kind> }
+  claim @passed.size == @message.count
+  claim every read in @message.reads { @passed[read.argument - 1] == read.kind }
+  claim every argument in 1..=@passed.size { reads_argument(@message, argument) }
+
+spec fn reads_argument(message: Message, argument: Int) -> Bool {
+  any read in message.reads { read.argument == argument }
+}
+
+// Whether the original takes this argument, and only ever as this type.
+pub spec fn is_passed(original: Original, read: Read) -> Bool {
+  reads_argument(original.message, read.argument) and every source in original.message.reads {
+    if source.argument == read.argument { source.kind == read.kind }
+  }
+}
+
+pub fn parse_message(text: Str) -> Message {
+  Message.parse(text) catch reason { fail Fault.unreadable(reason) }
+}
+
+// POSIX leaves a format undefined if only some of its placeholders have numbers.
+fn mixes_numbering(message: Message) -> Bool {
+  message.reads.any(read => read.is_numbered) and message.reads.any(read => not read.is_numbered)
+}
+
+// Returns the first of `count` arguments that the message doesn't read. printf can't step over an
+// argument whose type it doesn't know, and a hardened build aborts if it has to.
+fn first_left_out(message: Message, count: Size) -> Int? {
+  claim (result is none) == every argument in 1..=count { reads_argument(message, argument) }
+
+  for index in 0..count {
+    if not message.reads.any(read => read.argument == index + 1) { return index + 1 }
+  }
+
+  none
+}
+
+pub fn Original.new(take message: Message) -> Original {
+  claim if succeeds { result.message == old message }
+
+  if mixes_numbering(message) { fail Fault.mixed_numbering }
+  if first_left_out(message, message.count) is some(argument) { fail Fault.left_out(argument) }
+
+  passed = List.filled_by(message.count, index => {
+    first = message.reads.first_where(read => read.argument == index + 1) else panic("no gaps")
+    first.kind
+  })
+
+  for read in message.reads {
+    other = passed[read.argument - 1]
+    if other != read.kind { fail Fault.two_types(read, other) }
+  }
+
+  Original { message, passed }
+}
+
+// The arguments that one placeholder reads.
+pub data Binding { value: Argument, width: Argument?, precision: Argument? }
+
+fn star_argument(amount: Amount) -> Argument? {
+  if amount is :star(read) { read.argument } else { none }
+}
+
+pub fn binding(placeholder: Placeholder) -> Binding {
+  Binding {
+    value: placeholder.value.argument,
+    width: star_argument(placeholder.width),
+    precision: star_argument(placeholder.precision),
+  }
+}
+
+// In "50% der Dateien", printf finds the placeholder `% d`. If the original has no use for the
+// space flag, it's taken for a percent sign, even where its type happens to fit.
+fn Original.stray_percent(self, translation: Message) -> Fault? {
+  if @message.format.placeholders.any(source => source.flags.has(' ')) { return none }
+
+  stray = try translation.format.placeholders.first_where(found => found.flags.has(' '))
+  :stray_percent(stray.written)
+}
+
+fn Original.type_fault(self, translation: Message) -> Fault? {
+  claim (result is none) == every read in translation.reads { is_passed(self, read) }
+
+  for read in translation.reads {
+    passed = @passed.get(read.argument - 1) else return :extra_argument(read, @passed.size)
+    if passed != read.kind { return :wrong_type(read, passed) }
+  }
+
+  none
+}
+
+// `%d %s` has the types of `%.*s`, but would read past the end of a string that has no terminator.
+fn Original.star_fault(self, translation: Message) -> Fault? {
+  bindings = Set.of(@message.format.placeholders.map(binding))
+  wrong = try translation.format.placeholders.first_where(found => not bindings.has(binding(found)))
+  :wrong_stars(wrong.written)
+}
+
+// Returns the first thing that would crash or garble the translation, or none if it's safe.
+pub fn Original.fault(self, translation: Message) -> Fault? {
+  // A safe translation reads only arguments that the program passes, each as its own type.
+  claim if result is none {
+    every read in translation.reads { is_passed(self, read) }
+  }
+
+  // It loses none of them, and printf never has to guess at one.
+  claim if result is none {
+    every source in @message.reads { reads_argument(translation, source.argument) }
+  }
+
+  claim if result is none {
+    every a in translation.reads {
+      every b in translation.reads { a.is_numbered == b.is_numbered }
+    }
+  }
+
+  if @stray_percent(translation) is some(fault) { return fault }
+  if mixes_numbering(translation) { return :mixed_numbering }
+  if @type_fault(translation) is some(fault) { return fault }
+  if first_left_out(translation, @passed.size) is some(argument) { return :left_out(argument) }
+  if @star_fault(translation) is some(fault) { return fault }
+
+  (translated, original) = (translation.format.error_texts, @message.format.error_texts)
+  if translated != original { :error_texts(translated, original) } else { none }
+}
