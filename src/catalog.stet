@@ -1,0 +1,147 @@
+// Reads a gettext PO file, which is how translators keep their messages.
+import scan { Scanner }
+
+// One `msgstr` or `msgstr[N]`.
+pub data Translation { keyword: Text, line: Int, text: Text }
+
+pub data Entry {
+  flags: List<Text>,  // from the `#,` comments, such as c-format
+  context: Text?,
+  singular: Text,
+  plural: Text?,
+  translations: List<Translation>,
+}
+
+pub fn Entry.is_header(self) -> Bool { @singular.is_empty() and @context is none }
+
+pub fn Entry.is_translated(self) -> Bool { @translations.any(form => not form.text.is_empty()) }
+
+// An entry with no flag counts as a printf format, since a program may well print it as one.
+pub fn Entry.is_printf(self) -> Bool {
+  if @flags.has("c-format") or @flags.has("possible-c-format") { return true }
+  if @flags.has("no-c-format") { return false }
+
+  not @flags.any(flag => flag.ends_with("-format") and not flag.starts_with("no-"))
+}
+
+// Each letter after a backslash stands for the byte at the same place in `escaped_bytes`.
+const escape_letters = "ntrabfv\\\""
+const escaped_bytes = "\n\t\r\x07\x08\x0c\x0b\\\""
+
+const word_characters = ascii_set("abcdefghijklmnopqrstuvwxyz_[]0123456789")
+const hex_digits = ascii_set("0123456789abcdefABCDEF")
+const string_stops = ascii_set("\"\\\n")
+
+fn read_octal(edit input: Scanner) -> Str {
+  start = input.offset()
+  for _ in 0..3 {
+    if input.peek() is some('0'..='7') { _ = input.next() }
+  }
+
+  input.text_since(start)
+}
+
+// Consumes what follows a backslash.
+fn read_escape(edit input: Scanner) -> u8 {
+  if input.peek_byte() is some(letter) and escape_letters.bytes.find(letter) is some(index) {
+    _ = input.next()
+    return escaped_bytes[index]
+  }
+
+  value = if input.eat("x") {
+    input.eat_while(hex_digits).parse_digits(16)
+  } else {
+    read_octal(edit input).parse_digits(8)
+  }
+
+  number = value else fail input.error("this isn't an escape that PO files have")
+  u8.of(number) else fail input.error("this escape doesn't fit in a byte")
+}
+
+// Consumes one or more quoted strings, and joins them.
+fn read_string(edit input: Scanner) -> Text {
+  start = input.offset()
+  if input.skip_to_token() != '"' { fail input.error_at(start, "expected a quoted string") }
+
+  var bytes = List<u8>()
+  while input.eat_token("\"") {
+    loop {
+      bytes.extend(input.eat_until_one_of(string_stops))
+      if input.eat("\"") { break }
+      if not input.eat("\\") { fail input.error("this string has no closing quote") }
+      bytes.push(read_escape(edit input))
+    }
+  }
+
+  bytes.into_text() else fail input.error_at(start, "this string's escapes aren't UTF-8")
+}
+
+// Consumes the comments before an entry, and returns its flags.
+fn read_flags(edit input: Scanner) -> List<Text> {
+  var flags = List<Text>()
+  while input.eat_token("#") {
+    comment = input.eat_until('\n')
+
+    // The flags so far belonged to an obsolete entry, and mustn't excuse the next one.
+    if comment.starts_with("~") { flags.clear() }
+    if comment.strip_prefix(",") is some(list) {
+      for flag in list.split(',') { flags.push(flag.trim()) }
+    }
+  }
+
+  flags
+}
+
+fn read_field(edit input: Scanner, keyword: Str) -> Text? {
+  if input.eat_keyword(keyword, word_characters) { read_string(edit input) } else { none }
+}
+
+fn read_translation(edit input: Scanner, lines: scan.LineIndex, keyword: Str) -> Translation? {
+  _ = input.skip_to_token()
+  line = lines.line_at(input.offset())
+  Translation { keyword, line, text: try read_field(edit input, keyword) }
+}
+
+fn read_entry(edit input: Scanner, lines: scan.LineIndex, take flags: List<Text>) -> Entry {
+  context = read_field(edit input, "msgctxt")
+  singular = read_field(edit input, "msgid") else fail input.error("expected msgid")
+  plural = read_field(edit input, "msgid_plural")
+
+  keyword = if plural is none { "msgstr" } else { "msgstr[0]" }
+  first = read_translation(edit input, lines, keyword) else fail input.error("expected {keyword}")
+
+  var translations: List<Translation> = [first]
+  while plural is not none {
+    next = read_translation(edit input, lines, "msgstr[{translations.size}]") else break
+    translations.push(next)
+  }
+
+  Entry { flags, context, singular, plural, translations }
+}
+
+pub fn parse(file: Str) -> List<Entry> {
+  text = file.trim_prefix("\u{feff}")
+  lines = scan.LineIndex.new(text)
+  var input = scan.new(text), entries = List<Entry>()
+  loop {
+    flags = read_flags(edit input)
+    if input.is_at_end() { return entries }
+    entries.push(read_entry(edit input, lines, flags))
+  }
+}
+
+// Writes text as a PO string that's safe to show in a terminal, and reads back exactly.
+pub fn quote(text: Str) -> Text {
+  var quoted = "\""
+  for char in text.chars {
+    if u8.of(Int(char)) is some(byte) and escaped_bytes.bytes.find(byte) is some(index) {
+      quoted.add("\\{Char(escape_letters[index])}")
+    } else if char.is_unsafe_to_print() {
+      for byte in "{char}".bytes { quoted.add("\\{Int(byte).to_radix(8, 3)}") }
+    } else {
+      quoted.push_char(char)
+    }
+  }
+
+  quoted + "\""
+}

@@ -1,0 +1,81 @@
+const sample = """
+  # A comment, with a "quote
+  msgid ""
+  msgstr "Language: de\\n"
+
+  #: main.c:7
+  #, fuzzy, c-format
+  msgctxt "status"
+  msgid "%d file"
+  msgid_plural ""
+  "%d " "files"
+  msgstr[0] "%d Datei"
+  msgstr[1] ""
+  "%d Dateien"
+  """
+
+fn only_entry(text: Str) -> Entry {
+  [entry] = parse(text) else panic("expected one entry")
+  entry
+}
+
+test "a catalog is read, with either line ending and a byte-order mark" {
+  entries = parse(each("", "\u{feff}") + sample.replace("\n", each("\n", "\r\n")))
+  expect entries.map(entry => entry.is_header()) == [true, false]
+  expect entries[1] == Entry {
+    flags: ["fuzzy", "c-format"],
+    context: "status",
+    singular: "%d file",
+    plural: "%d files",
+    translations: [
+      Translation { keyword: "msgstr[0]", line: 11, text: "%d Datei" },
+      Translation { keyword: "msgstr[1]", line: 12, text: "%d Dateien" },
+    ],
+  }
+}
+
+expect parse("") == []
+
+test "an escape can't hide a placeholder" {
+  expect only_entry(`msgid "\045s \x25" "d \303\2441 \t\"\\" msgstr ""`).singular
+    == "%s %d ä1 \t\"\\"
+}
+
+test "only a flag for something else excuses an entry" {
+  pair = "\nmsgid \"a\"\nmsgstr \"b\""
+  checked = each("", "#, fuzzy", "#, no-python-format", "#, c-format, sh-format", "# no-c-format")
+  expect only_entry(checked + pair).is_printf()
+  expect not only_entry(each("#, no-c-format", "#, fuzzy, python-format") + pair).is_printf()
+  expect only_entry("#, no-c-format\n#~ msgid \"old\"\n#~ msgstr \"alt\"" + pair).is_printf()
+}
+
+fn mistake_in(text: Str) -> Text {
+  _ = parse(text) catch e { return "{e.line}: {e.message}" }
+  "none"
+}
+
+test "a damaged catalog is refused with its line" {
+  expect mistake_in("\nmsgstr \"a\"") == "2: expected msgid"
+  expect mistake_in("msgid \"a\"\nmsgid \"b\"") == "2: expected msgstr"
+  expect mistake_in("msgid \"a\"\nmsgstr[0] \"b\"") == "2: expected msgstr"
+  expect mistake_in("msgid \"a\" msgid_plural \"b\"\nmsgstr[1] \"c\"") == "2: expected msgstr[0]"
+  expect mistake_in("msgid a") == "1: expected a quoted string"
+  expect mistake_in("msgid \"a\nmsgstr \"b\"") == "1: this string has no closing quote"
+  expect mistake_in(`msgid "\q"`) == "1: this isn't an escape that PO files have"
+  expect mistake_in(`msgid "\777"`) == "1: this escape doesn't fit in a byte"
+  expect mistake_in(`msgid "\377"`) == "1: this string's escapes aren't UTF-8"
+}
+
+expect quote("ä\n\"\x1b1\u{200f}") == `"ä\n\"\0331\342\200\217"`
+
+test "quoted text reads back exactly" (text: Text) {
+  expect only_entry("msgid {quote(text)} msgstr \"\"").singular == text
+  expect not quote(text).chars.any(char => char.is_unsafe_to_print())
+}
+
+test "damage anywhere is refused or read, and never panics" (position: u16, new_byte: u8?) {
+  var bytes = copy sample.bytes
+  index = Int(position) % bytes.size
+  if new_byte is some(byte) { bytes[index] = byte } else { bytes.truncate(index) }
+  _ = mistake_in(bytes.utf8_lossy())
+}
