@@ -1,0 +1,59 @@
+// Puts each finding into a translator's words.
+import ./catalog { quote }
+import ./compare { Fault }
+import ./formats { Malformed }
+import ./messages { Unreadable, max_arguments }
+
+const percent_hint = "write %% for a percent sign"
+
+fn describe_malformed(malformed: Malformed) -> Text {
+  written = quote(malformed.written)
+  match malformed.mistake {
+    :unfinished => "it ends in the middle of the placeholder {written}; {percent_hint}"
+    :unknown => "{written} isn't a placeholder; {percent_hint}"
+    :writes_memory => "{written} would write to the program's memory; {percent_hint}"
+    :number_out_of_range => "{written} has a number that printf can't use"
+  }
+}
+
+fn describe_unreadable(reason: Unreadable) -> Text {
+  match reason {
+    :zero_byte => "it has a zero byte, which would cut it short"
+    :malformed(malformed) => describe_malformed(malformed)
+    :too_many_arguments(count) => "it takes {count} arguments, and printf allows {max_arguments}"
+    :counts_differ(reported, scanned) => {
+      "the C library counts {reported.with_noun("argument")}, but the checker finds {scanned}"
+    }
+    :types_differ(argument, reported, scanned) => {
+      "the C library takes argument {argument} for {reported.description}, "
+        + "but it's written as {scanned.description}"
+    }
+  }
+}
+
+pub fn describe_fault(fault: Fault) -> Text {
+  match fault {
+    :unreadable(reason) => describe_unreadable(reason)
+    :mixed_numbering => "it has numbers on only some of its placeholders"
+    :two_types(read, other) => {
+      "it reads argument {read.argument} as both {other.description} and {read.kind.description}"
+    }
+    :stray_percent(written) =>
+      "printf would take {quote(written)} for a placeholder; {percent_hint}"
+    :extra_argument(read, passed) => {
+      "it reads argument {read.argument}, but the program passes {passed.with_noun("argument")}"
+    }
+    :wrong_type(read, passed) => {
+      "it reads argument {read.argument} as {read.kind.description}, "
+        + "but the program passes {passed.description}"
+    }
+    :left_out(argument) => "it leaves out argument {argument}"
+    :wrong_stars(written) => {
+      "{quote(written)} doesn't use its arguments for width, precision and value as the original does"
+    }
+    :error_texts(translated, original) => {
+      "it has %m, the system's error text, {translated.with_noun("time")}, "
+        + "and the original has it {original.with_noun("time")}"
+    }
+  }
+}

@@ -1,0 +1,80 @@
+// Checks every entry of a catalog, and writes up what was found.
+import printf
+import ./catalog { Entry, Translation, quote }
+import ./compare { Original }
+import ./explain
+import ./review
+
+pub type Report {
+  file_name: Text,
+  findings: Text = "",
+  passed: Int = 0,
+  pub readonly failed: Int = 0,
+  untranslated: Int = 0,
+  not_printf: Int = 0,
+}
+
+// Every form of a plural is printed with the same arguments, and the plural shows them all.
+fn original_text(entry: Entry) -> Str {
+  if entry.plural is some(plural) { plural } else { entry.singular }
+}
+
+fn Report.add_heading(edit self, translation: Translation, severity: Str, text: Str) {
+  @findings.add("{@file_name}:{translation.line}: {severity}: {text}\n")
+}
+
+fn Report.add_detail(edit self, label: Str, text: Str) {
+  @findings.add("  {"{label}:".pad_end(13)}{text}\n")
+}
+
+fn Report.add_pair(edit self, entry: Entry, translation: Translation) {
+  if entry.context is some(context) { @add_detail("context", quote(context)) }
+  @add_detail("original", quote(original_text(entry)))
+  @add_detail("translation", quote(translation.text))
+}
+
+fn Report.check_translation(edit self, entry: Entry, translation: Translation) {
+  original = Original.new(compare.parse_message(original_text(entry))) catch fault {
+    @failed += 1
+    @add_heading(translation, "error", "in the original, {explain.describe_fault(fault)}")
+    @add_pair(entry, translation)
+    @add_detail("advice", "tell the programmer, who can mend it or mark it no-c-format")
+    @findings.add("\n")
+    return
+  }
+
+  outcome = review.review(original, translation.text)
+  fault = outcome.fault else {
+    @passed += 1
+    return
+  }
+
+  @failed += 1
+  @add_heading(translation, "error", explain.describe_fault(fault))
+  @add_pair(entry, translation)
+  @findings.add("\n")
+}
+
+pub fn Report.new(file_name: Str, entries: [Entry]) -> Report {
+  var report = Report { file_name: printf.replace_control_chars(file_name) }
+  for entry in entries {
+    if entry.is_header() { continue }
+
+    if not entry.is_translated() {
+      report.untranslated += 1
+    } else if not entry.is_printf() {
+      report.not_printf += 1
+    } else {
+      for translation in entry.translations { report.check_translation(entry, translation) }
+    }
+  }
+
+  report
+}
+
+pub fn Report.text(self) -> Text {
+  var summary = "{@passed} passed, {@failed} failed"
+  if @untranslated > 0 { summary.add(", {@untranslated} untranslated") }
+  if @not_printf > 0 { summary.add(", {@not_printf} skipped as not printf formats") }
+  "{@findings}{@file_name}: {summary}\n"
+}
