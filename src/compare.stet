@@ -1,5 +1,5 @@
 // Decides whether a translation is safe to print with the arguments of its original.
-import ./formats { Amount, Argument, Placeholder, Read }
+import ./formats { Read }
 import ./kinds { Kind }
 import ./messages { Message, Unreadable }
 
@@ -71,21 +71,6 @@ pub fn Original.new(take message: Message) -> Original {
   Original { message, passed }
 }
 
-// The arguments that one placeholder reads.
-pub data Binding { value: Argument, width: Argument?, precision: Argument? }
-
-fn star_argument(amount: Amount) -> Argument? {
-  if amount is :star(read) { read.argument } else { none }
-}
-
-pub fn binding(placeholder: Placeholder) -> Binding {
-  Binding {
-    value: placeholder.value.argument,
-    width: star_argument(placeholder.width),
-    precision: star_argument(placeholder.precision),
-  }
-}
-
 // In "50% der Dateien", printf finds the placeholder `% d`. If the original has no use for the
 // space flag, it's taken for a percent sign, even where its type happens to fit.
 fn Original.stray_percent(self, translation: Message) -> Fault? {
@@ -108,8 +93,9 @@ fn Original.type_fault(self, translation: Message) -> Fault? {
 
 // `%d %s` has the types of `%.*s`, but would read past the end of a string that has no terminator.
 fn Original.star_fault(self, translation: Message) -> Fault? {
-  bindings = Set.of(@message.format.placeholders.map(binding))
-  wrong = try translation.format.placeholders.first_where(found => not bindings.has(binding(found)))
+  bindings = Set.of(@message.format.placeholders.map(source => source.binding()))
+  wrong =
+    try translation.format.placeholders.first_where(found => not bindings.has(found.binding()))
   :wrong_stars(wrong.written)
 }
 

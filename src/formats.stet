@@ -12,7 +12,7 @@ pub type Argument = Int where it >= 1
 // One use of an argument: a placeholder's value, or a width or a precision that's written `*`.
 pub data Read { argument: Argument, kind: Kind, is_numbered: Bool }
 
-pub type Amount = absent | fixed(Int) | star(Read)
+pub type Amount = absent | fixed(written: Text, value: Int) | star(Read)
 
 pub data Placeholder {
   // The wording since the previous placeholder. It includes any %% and %m, which read no argument.
@@ -46,6 +46,52 @@ pub fn Format.reads(self) -> List<Read> {
 
   reads
 }
+
+// The arguments that one placeholder reads.
+pub data Binding { value: Argument, width: Argument?, precision: Argument? }
+
+fn Amount.argument(self) -> Argument? {
+  if self is :star(read) { read.argument } else { none }
+}
+
+pub fn Placeholder.binding(self) -> Binding {
+  Binding { value: @value.argument, width: @width.argument(), precision: @precision.argument() }
+}
+
+fn number_text(argument: Argument?) -> Text {
+  if argument is some(number) { "{number}$" } else { "" }
+}
+
+fn Amount.spelling(self, argument: Argument?) -> Text {
+  match self {
+    :absent => ""
+    :fixed(written, _) => written
+    :star(_) => "*{number_text(argument)}"
+  }
+}
+
+// Returns the placeholder as it was written, but with these numbers, or with none at all.
+pub fn Placeholder.spelling(self, binding: Binding? = none) -> Text {
+  point = if @precision is :absent { "" } else { "." }
+  width = @width.spelling(binding?.width)
+  precision = @precision.spelling(binding?.precision)
+  "%{number_text(binding?.value)}{@flags}{width}{point}{precision}{@length}{@letter}"
+}
+
+// Returns the whole message, with the numbers that `binding_at` gives for each placeholder.
+pub fn Format.spelling(self, binding_at: fn(Size) -> Binding?) -> Text {
+  var text = ""
+  for index, placeholder in @placeholders {
+    text.add(placeholder.before)
+    text.add(placeholder.spelling(binding_at(index)))
+  }
+
+  text + @after
+}
+
+pub fn Format.with_numbers(self) -> Text { @spelling(index => @placeholders[index].binding()) }
+
+pub fn Format.without_numbers(self) -> Text { @spelling(_ => none) }
 
 const digits = ascii_set("0123456789")
 const flag_characters = ascii_set("-+ #0'I")
@@ -84,14 +130,14 @@ fn Parser.amount(edit self) -> Amount {
   }
 
   written = @input.eat_while(digits)
-  if written.is_empty() { :absent } else { :fixed(to_c_int(written)) }
+  if written.is_empty() { :absent } else { :fixed(written, to_c_int(written)) }
 }
 
 fn Parser.precision(edit self) -> Amount {
   if not @input.eat(".") { return :absent }
 
   amount = @amount()
-  if amount is :absent { :fixed(0) } else { amount }
+  if amount is :absent { :fixed("", 0) } else { amount }
 }
 
 // Consumes what follows the % at `start`. Returns none for %m, which prints the last error's text.

@@ -45,3 +45,10 @@ test "what printf doesn't define is refused" {
     each("%0$d", "%2147483648$d", "%2147483648d", "%.99999999999999999999f")
   ) fails Malformed { mistake: :number_out_of_range, .. }
 }
+
+test "numbers go on and come off, and nothing else changes" {
+  plain = "a %-05d%% %*.*Lf $ %.s %.007x %m1$"
+  numbered = "a %1$-05d%% %4$*2$.*3$Lf $ %5$.s %6$.007x %m1$"
+  expect parse(plain).with_numbers() == numbered
+  expect parse(numbered).without_numbers() == plain
+}
