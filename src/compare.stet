@@ -12,6 +12,7 @@ pub type Fault =
   | wrong_type(read: Read, passed: Kind)
   | left_out(argument: Int)
   | wrong_stars(written: Text)
+  | swapped(written: Text, argument: Int)
   | error_texts(translated: Int, original: Int)
 
 // An original message that says, with no gap or conflict, what the program passes.

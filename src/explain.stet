@@ -3,6 +3,7 @@ import ./catalog { quote }
 import ./compare { Fault }
 import ./formats { Malformed }
 import ./messages { Unreadable, max_arguments }
+import ./review { Warning }
 
 const percent_hint = "write %% for a percent sign"
 
@@ -51,9 +52,28 @@ pub fn describe_fault(fault: Fault) -> Text {
     :wrong_stars(written) => {
       "{quote(written)} doesn't use its arguments for width, precision and value as the original does"
     }
+    :swapped(written, argument) => {
+      "{quote(written)} gets argument {argument}, but the original writes another argument that way"
+    }
     :error_texts(translated, original) => {
       "it has %m, the system's error text, {translated.with_noun("time")}, "
         + "and the original has it {original.with_noun("time")}"
+    }
+  }
+}
+
+// Joins items as in "a, b and c".
+fn list_of(items: [Text], conjunction: Str) -> Text {
+  if items.size < 2 { return items.join("") }
+  "{items[..items.size - 1].join(", ")} {conjunction} {items[items.size - 1]}"
+}
+
+pub fn describe_warning(warning: Warning) -> Text {
+  match warning {
+    :ambiguous(written, arguments) => {
+      placeholders = list_of(written.map(text => quote(text)), "and")
+      choices = list_of(arguments.map(argument => "{argument}$"), "or")
+      "nothing shows which argument goes with {placeholders}; choose by writing {choices} after the %"
     }
   }
 }

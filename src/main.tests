@@ -68,6 +68,21 @@ test "every form of a plural is checked, even if it's fuzzy" with scenarios {
   })
 }
 
+test "a choice is left to her, and doesn't fail the run" with scenarios {
+  stdout = """
+    de.po:2: warning: nothing shows which argument goes with "%s" and "%s"; choose by writing 1$ or 2$ after the %
+      original:    "%s to %s"
+      translation: "%s nach %s"
+      arguments:   "%1$s to %2$s"
+
+    de.po: 1 passed (1 with warnings), 0 failed
+
+    """
+  with_tool(() => {
+    expect run_on(pair("%s to %s", "%s nach %s")) == CommandResult { stdout }
+  })
+}
+
 test "each fault is explained" with scenarios {
   with_tool(() => {
     expect error_for("%d", "%d %s") == "it reads argument 2, but the program passes 1 argument"
@@ -81,6 +96,7 @@ test "each fault is explained" with scenarios {
     expect error_for("a", "5%").starts_with(`it ends in the middle of the placeholder "%"`)
     expect error_for("a", "5% sicher").starts_with(`printf would take "% s" for a placeholder`)
     expect error_for("%*s", "%d%s").starts_with(`"%d" doesn't use its arguments`)
+    expect error_for("%u %x", "%x %u").starts_with(`"%x" gets argument 1, but the original`)
     expect error_for("%m", "a").starts_with("it has %m, the system's error text, 0 times")
     expect error_for("%1$d %1$s", "a")
       == "in the original, it reads argument 1 as both an int and a string"

@@ -3,12 +3,13 @@ import printf
 import ./catalog { Entry, Translation, quote }
 import ./compare { Original }
 import ./explain
-import ./review
+import ./review { Review }
 
 pub type Report {
   file_name: Text,
   findings: Text = "",
   passed: Int = 0,
+  passed_with_warnings: Int = 0,
   pub readonly failed: Int = 0,
   untranslated: Int = 0,
   not_printf: Int = 0,
@@ -33,6 +34,29 @@ fn Report.add_pair(edit self, entry: Entry, translation: Translation) {
   @add_detail("translation", quote(translation.text))
 }
 
+fn Report.add_review(
+  edit self,
+  entry: Entry,
+  translation: Translation,
+  original: Original,
+  outcome: Review,
+) {
+  if outcome.fault is some(fault) {
+    @add_heading(translation, "error", explain.describe_fault(fault))
+  }
+
+  for warning in outcome.warnings {
+    @add_heading(translation, "warning", explain.describe_warning(warning))
+  }
+
+  @add_pair(entry, translation)
+  if outcome.warnings.any(warning => warning is :ambiguous(_, _)) {
+    @add_detail("arguments", quote(original.message.format.with_numbers()))
+  }
+
+  @findings.add("\n")
+}
+
 fn Report.check_translation(edit self, entry: Entry, translation: Translation) {
   original = Original.new(compare.parse_message(original_text(entry))) catch fault {
     @failed += 1
@@ -44,15 +68,15 @@ fn Report.check_translation(edit self, entry: Entry, translation: Translation) {
   }
 
   outcome = review.review(original, translation.text)
-  fault = outcome.fault else {
+  if outcome.fault is none {
     @passed += 1
-    return
+    if outcome.warnings.is_empty() { return }
+    @passed_with_warnings += 1
+  } else {
+    @failed += 1
   }
 
-  @failed += 1
-  @add_heading(translation, "error", explain.describe_fault(fault))
-  @add_pair(entry, translation)
-  @findings.add("\n")
+  @add_review(entry, translation, original, outcome)
 }
 
 pub fn Report.new(file_name: Str, entries: [Entry]) -> Report {
@@ -73,7 +97,9 @@ pub fn Report.new(file_name: Str, entries: [Entry]) -> Report {
 }
 
 pub fn Report.text(self) -> Text {
-  var summary = "{@passed} passed, {@failed} failed"
+  var summary = "{@passed} passed"
+  if @passed_with_warnings > 0 { summary.add(" ({@passed_with_warnings} with warnings)") }
+  summary.add(", {@failed} failed")
   if @untranslated > 0 { summary.add(", {@untranslated} untranslated") }
   if @not_printf > 0 { summary.add(", {@not_printf} skipped as not printf formats") }
   "{@findings}{@file_name}: {summary}\n"

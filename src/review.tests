@@ -1,0 +1,25 @@
+fn review_of(original: Str, translation: Str) -> Review {
+  review(Original.new(compare.parse_message(original)), translation)
+}
+
+const clean = Review { fault: none }
+
+test "a translation that leaves no doubt passes without a warning" {
+  expect review_of("%d files in %s", "%d Dateien in %s") == clean
+  expect review_of("%u at %x", "%u bei %x") == clean
+  expect review_of("%s to %s", each("%1$s nach %2$s", "nach %2$s: %1$s")) == clean
+}
+
+test "two placeholders of one type are left to her" {
+  expect review_of("%s to %s", "%s nach %s")
+    == Review { fault: none, warnings: [:ambiguous(["%s", "%s"], [1, 2])] }
+
+  moved = review_of("%d from %s to %s", "Von %s nach %s: %d")
+  expect moved.fault is some(:wrong_type(_, _))
+  expect moved.warnings == [:ambiguous(["%s", "%s"], [2, 3])]
+}
+
+test "a swap within one type fails if the spelling shows it" {
+  expect review_of("%u at %x", "bei %x: %u").fault == :swapped("%x", 1)
+  expect review_of("%u at %x", "bei %1$x: %2$u") == clean  // Her numbers have the last word.
+}
