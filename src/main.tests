@@ -45,6 +45,24 @@ test "a good catalog passes" with scenarios {
   })
 }
 
+test "a moved folder name fails, and its repair passes" with scenarios {
+  stdout = """
+    de.po:2: error: it reads argument 1 as a string, but the program passes an int
+      original:    "%d files in %s\\n"
+      translation: "In %s sind %d Dateien\\n"
+      repair:      "In %2$s sind %1$d Dateien\\n"
+
+    de.po: 0 passed, 1 failed
+
+    """
+  with_tool(() => {
+    expect run_on(pair(`%d files in %s\n`, `In %s sind %d Dateien\n`))
+      == CommandResult { exit_code: 1, stdout }
+    expect run_on(pair(`%d files in %s\n`, `In %2$s sind %1$d Dateien\n`))
+      == CommandResult { stdout: "de.po: 1 passed, 0 failed\n" }
+  })
+}
+
 test "every form of a plural is checked, even if it's fuzzy" with scenarios {
   contents = """
     #, fuzzy

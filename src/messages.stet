@@ -8,6 +8,7 @@ pub const max_arguments = 4096
 
 // `count` is the C library's, and `reads` is from the scan.
 pub type Message {
+  pub readonly text: Text,
   pub readonly format: Format,
   pub readonly reads: List<Read>,
   pub readonly count: Size,
@@ -55,7 +56,7 @@ fn expected_types(format: Format, count: Size) -> List<CType> {
   types
 }
 
-fn confirm(take format: Format, answer: Answer) -> Message {
+fn confirm(text: Str, take format: Format, answer: Answer) -> Message {
   claim if succeeds { result.count == answer.count and result.format == old format }
   claim if succeeds { result.reads == result.format.reads() }
   claim if succeeds { answer.types == expected_types(result.format, result.count) }
@@ -73,15 +74,16 @@ fn confirm(take format: Format, answer: Answer) -> Message {
     if reported != expected { fail Unreadable.types_differ(index + 1, reported, expected) }
   }
 
-  Message { format, reads, count }
+  Message { text, format, reads, count }
 }
 
 pub fn Message.parse(text: Str) -> Message {
   claim if succeeds { Glibc.parse_printf_format(format: text) called }
+  claim if succeeds { result.text == text and result.format == formats.parse(text) }
 
   // C would see only what comes before a zero byte.
   if text.has(0) { fail Unreadable.zero_byte }
 
   format = formats.parse(text) catch malformed { fail Unreadable.malformed(malformed) }
-  confirm(format, Glibc.parse_printf_format(text, max_arguments))
+  confirm(text, format, Glibc.parse_printf_format(text, max_arguments))
 }

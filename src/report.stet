@@ -1,9 +1,11 @@
 // Checks every entry of a catalog, and writes up what was found.
 import printf
 import ./catalog { Entry, Translation, quote }
-import ./compare { Original }
+import ./compare { Fault, Original }
 import ./explain
-import ./review { Review }
+import ./messages { Message }
+import ./repairs
+import ./review
 
 pub type Report {
   file_name: Text,
@@ -34,15 +36,25 @@ fn Report.add_pair(edit self, entry: Entry, translation: Translation) {
   @add_detail("translation", quote(translation.text))
 }
 
-fn Report.add_review(
+fn Report.add_fault(edit self, translation: Translation, fault: Fault) {
+  @failed += 1
+  @add_heading(translation, "error", explain.describe_fault(fault))
+}
+
+fn Report.check_messages(
   edit self,
   entry: Entry,
   translation: Translation,
   original: Original,
-  outcome: Review,
+  translated: Message,
 ) {
+  outcome = review.review(original, translated)
   if outcome.fault is some(fault) {
-    @add_heading(translation, "error", explain.describe_fault(fault))
+    @add_fault(translation, fault)
+  } else {
+    @passed += 1
+    if outcome.warnings.is_empty() { return }
+    @passed_with_warnings += 1
   }
 
   for warning in outcome.warnings {
@@ -52,6 +64,10 @@ fn Report.add_review(
   @add_pair(entry, translation)
   if outcome.warnings.any(warning => warning is :ambiguous(_, _)) {
     @add_detail("arguments", quote(original.message.format.with_numbers()))
+  }
+
+  if outcome.fault is not none and repairs.suggest(original, translated) is some(repair) {
+    @add_detail("repair", quote(repair.text))
   }
 
   @findings.add("\n")
@@ -67,16 +83,14 @@ fn Report.check_translation(edit self, entry: Entry, translation: Translation) {
     return
   }
 
-  outcome = review.review(original, translation.text)
-  if outcome.fault is none {
-    @passed += 1
-    if outcome.warnings.is_empty() { return }
-    @passed_with_warnings += 1
-  } else {
-    @failed += 1
+  translated = compare.parse_message(translation.text) catch fault {
+    @add_fault(translation, fault)
+    @add_pair(entry, translation)
+    @findings.add("\n")
+    return
   }
 
-  @add_review(entry, translation, original, outcome)
+  @check_messages(entry, translation, original, translated)
 }
 
 pub fn Report.new(file_name: Str, entries: [Entry]) -> Report {

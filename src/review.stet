@@ -32,7 +32,7 @@ fn ambiguity(translation: Message, group: Match) -> Warning {
   )
 }
 
-fn review_message(original: Original, translation: Message) -> Review {
+pub fn review(original: Original, translation: Message) -> Review {
   claim if result.fault is none {
     every read in translation.reads { compare.is_passed(original, read) }
   }
@@ -47,9 +47,4 @@ fn review_message(original: Original, translation: Message) -> Review {
     fault: fault else swap_fault(translation, matches),
     warnings: unsettled.map(group => ambiguity(translation, group)),
   }
-}
-
-pub fn review(original: Original, text: Str) -> Review {
-  translation = compare.parse_message(text) catch fault { return Review { fault } }
-  review_message(original, translation)
 }

@@ -1,5 +1,5 @@
 fn review_of(original: Str, translation: Str) -> Review {
-  review(Original.new(compare.parse_message(original)), translation)
+  review(Original.new(compare.parse_message(original)), Message.parse(translation))
 }
 
 const clean = Review { fault: none }

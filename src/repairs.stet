@@ -1,0 +1,52 @@
+// Proposes numbered placeholders that keep the translator's word order.
+import ./compare { Original }
+import ./formats { Binding }
+import ./matching { Match }
+import ./messages { Message }
+import ./review
+
+// Numbers each placeholder as its match says. Returns none if that would take a guess.
+fn propose(translation: Message, matches: [Match]) -> Text? {
+  claim (result is not none) == every group in matches { group.candidates.size == 1 }
+
+  if not matches.all(group => group.is_certain()) { return none }
+
+  var bindings = Map<Size, Binding>()
+  for group in matches {
+    for position in group.positions { bindings[position] = group.candidates[0] }
+  }
+
+  translation.format.spelling(position => bindings.get(position) else panic("each has a match"))
+}
+
+// Returns the translation with numbers that mend it, or none if numbers alone can't.
+pub fn suggest(original: Original, translation: Message) -> Message? {
+  // A repair differs from her translation only in its numbers.
+  claim if result is some(repair) {
+    repair.format.without_numbers() == translation.format.without_numbers()
+  }
+
+  // It passes the same check, and so reads every argument as the type that's passed.
+  claim if result is some(repair) { review.review(original, repair).fault is none }
+  claim if result is some(repair) {
+    every read in repair.reads { compare.is_passed(original, read) }
+  }
+
+  // There's none while she has been told that a choice is hers.
+  claim if result is not none {
+    every warning in review.review(original, translation).warnings {
+      warning is not :ambiguous(_, _)
+    }
+  }
+
+  sources = original.message.format.placeholders
+  matches = try matching.find_matches(sources, translation.format.placeholders)
+
+  // The proposal goes through the scan, the C library and the comparison like any translation.
+  repair = Message.parse(try propose(translation, matches)) catch _ { return none }
+  if repair.format.without_numbers() != translation.format.without_numbers() {
+    panic("numbering changed the wording")
+  }
+
+  if review.review(original, repair).fault is none { repair } else { none }
+}

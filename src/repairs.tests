@@ -1,0 +1,75 @@
+fn repair_of(original: Str, translation: Str) -> Text? {
+  suggest(Original.new(Message.parse(original)), Message.parse(translation))?.text
+}
+
+test "the folder can stay ahead of the count" {
+  expect repair_of("%d files in %s", "In %s sind %d Dateien") == "In %2$s sind %1$d Dateien"
+}
+
+test "her flags, widths and percent signs stay as they are" {
+  expect repair_of("%d%% of %s costs %f: %m", "%m: %-9s$ 1$ %'.f für %03i %%")
+    == "%m: %2$-9s$ 1$ %3$'.f für %1$03i %%"
+}
+
+test "a star goes with its value" {
+  expect repair_of("%d: %*.*s", "%*.*s: %d") == "%4$*2$.*3$s: %1$d"
+  expect repair_of("%d: %.*s", "%3$.*s: %1$d") == "%3$.*2$s: %1$d"
+}
+
+test "numbers that she began are finished, and wrong ones are replaced" {
+  expect repair_of("%d from %s to %s", "nach %3$s von %s: %d") == "nach %3$s von %2$s: %1$d"
+  expect repair_of("%d files in %s", "In %1$s: %2$d") == "In %2$s: %1$d"
+}
+
+test "there's no repair that would take a guess" {
+  expect repair_of("%d from %s to %s", "von %s nach %s: %d") is none
+}
+
+test "there's no repair where numbers can't help" {
+  expect repair_of("%d files in %s", each("In %s", "In %s: %ld", "%s %d %d", "%s: 5% d")) is none
+}
+
+table Conversion | spelling: Str {
+  count          | "d"
+  name           | "s"
+  column         | "-9s"
+  size           | "u"
+  address        | "x"
+  price          | ".2f"
+}
+
+table Wording | text: Str {
+  nothing     | ""
+  word        | " für "
+  percent     | "%%"
+  dollars     | "1$"
+  error       | "%m"
+}
+
+// One argument of the original. The translation has them in order of `rank`, each after `wording`.
+data Piece { conversion: Conversion, rank: u8, wording: Wording }
+type Pieces = List<Piece> where it.size <= 6
+
+// This model knows which argument she meant by each placeholder, which the checker isn't told.
+test "what passes in silence, or is suggested, is what she meant" (pieces: Pieces) {
+  order = List.filled_by(pieces.size, index => index).sorted_by(index => pieces[index].rank)
+  var source = "", written = "", meant = ""
+  for index, piece in pieces {
+    source.add("{piece.wording.text}%{piece.conversion.spelling}")
+
+    moved = pieces[order[index]]
+    written.add("{moved.wording.text}%{moved.conversion.spelling}")
+    meant.add("{moved.wording.text}%{order[index] + 1}${moved.conversion.spelling}")
+  }
+
+  original = Original.new(Message.parse(source))
+  outcome = review.review(original, Message.parse(written))
+  has_twins = Set.of(pieces.map(piece => piece.conversion)).size < pieces.size
+  looks_unmoved =
+    order.map(index => pieces[index].conversion) == pieces.map(each => each.conversion)
+
+  expect (outcome.fault is none) == looks_unmoved
+  expect outcome.warnings.is_empty() == not has_twins
+  expect repair_of(source, written) == if has_twins { none } else { meant }
+  expect review.review(original, Message.parse(meant)) == review.Review { fault: none }
+}
