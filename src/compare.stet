@@ -16,7 +16,11 @@ pub type Fault =
   | error_texts(translated: Int, original: Int)
 
 // An original message that says, with no gap or conflict, what the program passes.
-pub type Original { pub readonly message: Message, pub readonly passed: List<Kind> }
+pub type Original {
+  pub readonly message: Message,
+  pub readonly passed: List<Kind>,
+  pub readonly is_plural: Bool,
+}
   claim @passed.size == @message.count
   claim every read in @message.reads { @passed[read.argument - 1] == read.kind }
   claim every argument in 1..=@passed.size { reads_argument(@message, argument) }
@@ -53,8 +57,10 @@ fn first_left_out(message: Message, count: Size) -> Int? {
   none
 }
 
-pub fn Original.new(take message: Message) -> Original {
-  claim if succeeds { result.message == old message }
+pub fn Original.new(take message: Message, is_plural: Bool = false) -> Original {
+  claim if succeeds {
+    result.message == old message and result.is_plural == is_plural
+  }
 
   if mixes_numbering(message) { fail Fault.mixed_numbering }
   if first_left_out(message, message.count) is some(argument) { fail Fault.left_out(argument) }
@@ -69,7 +75,13 @@ pub fn Original.new(take message: Message) -> Original {
     if other != read.kind { fail Fault.two_types(read, other) }
   }
 
-  Original { message, passed }
+  Original { message, passed, is_plural }
+}
+
+// A plural form may do without its count, as "eine Datei" does. That's only safe for the last
+// argument, which printf then never has to step over.
+fn Original.required(self) -> Size {
+  if @is_plural and @passed.size > 0 { @passed.size - 1 } else { @passed.size }
 }
 
 // In "50% der Dateien", printf finds the placeholder `% d`. If the original has no use for the
@@ -107,9 +119,17 @@ pub fn Original.fault(self, translation: Message) -> Fault? {
     every read in translation.reads { is_passed(self, read) }
   }
 
-  // It loses none of them, and printf never has to guess at one.
+  // It loses none of them, but for a plural's last.
   claim if result is none {
-    every source in @message.reads { reads_argument(translation, source.argument) }
+    every source in @message.reads {
+      reads_argument(translation, source.argument)
+        or (@is_plural and source.argument == @message.count)
+    }
+  }
+
+  // printf never has to guess: the numbers have no gap, and are on every read or on none.
+  claim if result is none {
+    every argument in 1..=translation.count { reads_argument(translation, argument) }
   }
 
   claim if result is none {
@@ -121,7 +141,7 @@ pub fn Original.fault(self, translation: Message) -> Fault? {
   if @stray_percent(translation) is some(fault) { return fault }
   if mixes_numbering(translation) { return :mixed_numbering }
   if @type_fault(translation) is some(fault) { return fault }
-  if first_left_out(translation, @passed.size) is some(argument) { return :left_out(argument) }
+  if first_left_out(translation, @required()) is some(argument) { return :left_out(argument) }
   if @star_fault(translation) is some(fault) { return fault }
 
   (translated, original) = (translation.format.error_texts, @message.format.error_texts)

@@ -75,5 +75,8 @@ pub fn describe_warning(warning: Warning) -> Text {
       choices = list_of(arguments.map(argument => "{argument}$"), "or")
       "nothing shows which argument goes with {placeholders}; choose by writing {choices} after the %"
     }
+    :count_left_out(argument) => {
+      "it leaves out argument {argument}, which is right only if this form is for just one number"
+    }
   }
 }

@@ -86,6 +86,14 @@ test "every form of a plural is checked, even if it's fuzzy" with scenarios {
   })
 }
 
+test "a plural form without its count passes with a warning" with scenarios {
+  with_tool(() => {
+    outcome = run_on(`msgid "%d file" msgid_plural "%d files" msgstr[0] "eine Datei"`)
+    expect outcome.exit_code == 0
+    expect outcome.stdout.starts_with("de.po:1: warning: it leaves out argument 1, which is right")
+  })
+}
+
 test "a choice is left to her, and doesn't fail the run" with scenarios {
   stdout = """
     de.po:2: warning: nothing shows which argument goes with "%s" and "%s"; choose by writing 1$ or 2$ after the %

@@ -74,7 +74,8 @@ fn Report.check_messages(
 }
 
 fn Report.check_translation(edit self, entry: Entry, translation: Translation) {
-  original = Original.new(compare.parse_message(original_text(entry))) catch fault {
+  is_plural = entry.plural is not none
+  original = Original.new(compare.parse_message(original_text(entry)), is_plural) catch fault {
     @failed += 1
     @add_heading(translation, "error", "in the original, {explain.describe_fault(fault)}")
     @add_pair(entry, translation)

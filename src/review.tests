@@ -23,3 +23,22 @@ test "a swap within one type fails if the spelling shows it" {
   expect review_of("%u at %x", "bei %x: %u").fault == :swapped("%x", 1)
   expect review_of("%u at %x", "bei %1$x: %2$u") == clean  // Her numbers have the last word.
 }
+
+fn plural_review(original: Str, translation: Str) -> Review {
+  review(Original.new(Message.parse(original), is_plural: true), Message.parse(translation))
+}
+
+test "a plural form may leave out its last argument, with a warning" {
+  expect plural_review("%s: %d files", "%s: eine Datei")
+    == Review { fault: none, warnings: [:count_left_out(2)] }
+  expect plural_review("files", "Datei") == clean
+  expect plural_review("%d files in %d folders", "eine Datei in %d Ordnern").warnings
+    == [:ambiguous(["%d"], [1, 2]), :count_left_out(2)]
+}
+
+test "a plural form can't leave out any other" {
+  expect plural_review("%d files in %s", "eine Datei in %s").fault is some(:wrong_type(_, _))
+  expect plural_review("%d files in %s", "eine Datei in %2$s").fault == :left_out(1)
+  expect plural_review("%s: %d files", "eine Datei").fault == :left_out(1)
+  expect plural_review("%*d files", "%d Dateien").fault == :wrong_stars("%d")
+}
