@@ -78,5 +78,9 @@ pub fn describe_warning(warning: Warning) -> Text {
     :count_left_out(argument) => {
       "it leaves out argument {argument}, which is right only if this form is for just one number"
     }
+    :reads_further(written, limit) => {
+      "{quote(written)} reads past the original's limit of {limit}, "
+        + "which is safe only if the program's string has an end marker"
+    }
   }
 }

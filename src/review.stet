@@ -1,5 +1,6 @@
 // Gives the verdict on one translation.
 import ./compare { Fault, Original }
+import ./formats { Placeholder }
 import ./matching { Match }
 import ./messages { Message }
 
@@ -7,6 +8,7 @@ import ./messages { Message }
 pub type Warning =
   | ambiguous(written: List<Text>, arguments: List<Int>)
   | count_left_out(argument: Int)
+  | reads_further(written: Text, limit: Int)
 
 // A translation passes if it has no fault.
 pub data Review { fault: Fault?, warnings: List<Warning> = [] }
@@ -34,9 +36,30 @@ fn ambiguity(translation: Message, group: Match) -> Warning {
   )
 }
 
+// Returns how much of a string the placeholder may read, or none if it's not a string.
+fn reach(placeholder: Placeholder) -> Int? {
+  if placeholder.value.kind is not :string | :wide_string { return none }
+  if placeholder.precision is :fixed(_, limit) { limit } else { Int.max_value() }
+}
+
+// The original's precision, as in %.4s, may be all that stops printf at the end of a buffer.
+fn longer_reads(original: Original, translation: Message) -> List<Warning> {
+  var limits = Map<Int, Int>()
+  for source in original.message.format.placeholders {
+    extent = reach(source) else continue
+    edit limit = limits.get_or_insert(source.value.argument, extent)
+    limit = max(limit, extent)
+  }
+
+  translation.format.placeholders.filter_map(found => {
+    limit = try limits.get(found.value.argument)
+    if try reach(found) > limit { Warning.reads_further(found.written, limit) } else { none }
+  })
+}
+
 // Returns the warnings for a translation that has no fault.
 fn cautions(original: Original, translation: Message) -> List<Warning> {
-  var warnings = List<Warning>()
+  var warnings = longer_reads(original, translation)
   if translation.count < original.passed.size {
     warnings.push(:count_left_out(original.passed.size))
   }

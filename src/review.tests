@@ -42,3 +42,11 @@ test "a plural form can't leave out any other" {
   expect plural_review("%s: %d files", "eine Datei").fault == :left_out(1)
   expect plural_review("%*d files", "%d Dateien").fault == :wrong_stars("%d")
 }
+
+test "reading more of a string than the original does gets a warning" {
+  longer = each("%s", "%.5s", "%1$4s")
+  expect review_of("%.4s", longer) == Review { fault: none, warnings: [:reads_further(longer, 4)] }
+  expect review_of("%.4s", each("%.4s", "%9.3s", "%.s")) == clean
+  expect review_of("%1$.4s %1$s", "%s") == clean
+  expect review_of("%.2f", "%f") == clean
+}
