@@ -1,5 +1,6 @@
 // The checker's own scan of a printf format. It finds where each placeholder is, which the C
 // library doesn't report. A placeholder is %[N$][flags][width][.precision][length]letter.
+// In a PO file, a macro such as <PRIu64> can stand for the length and the letter.
 import scan { Scanner }
 import ./kinds { Kind }
 
@@ -14,6 +15,9 @@ pub data Read { argument: Argument, kind: Kind, is_numbered: Bool }
 
 pub type Amount = absent | fixed(written: Text, value: Int) | star(Read)
 
+// The end of a placeholder. `expanded` is what printf gets, which differs only for a macro.
+pub data Conversion { written: Text, expanded: Text, letter: Char }
+
 pub data Placeholder {
   // The wording since the previous placeholder. It includes any %% and %m, which read no argument.
   before: Text,
@@ -21,8 +25,7 @@ pub data Placeholder {
   flags: Text,
   width: Amount,
   precision: Amount,
-  length: Text,
-  letter: Char,
+  conversion: Conversion,
   value: Read,
 }
 
@@ -75,7 +78,7 @@ pub fn Placeholder.spelling(self, binding: Binding? = none) -> Text {
   point = if @precision is :absent { "" } else { "." }
   width = @width.spelling(binding?.width)
   precision = @precision.spelling(binding?.precision)
-  "%{number_text(binding?.value)}{@flags}{width}{point}{precision}{@length}{@letter}"
+  "%{number_text(binding?.value)}{@flags}{width}{point}{precision}{@conversion.written}"
 }
 
 // Returns the whole message, with the numbers that `binding_at` gives for each placeholder.
@@ -96,6 +99,7 @@ pub fn Format.without_numbers(self) -> Text { @spelling(_ => none) }
 const digits = ascii_set("0123456789")
 const flag_characters = ascii_set("-+ #0'I")
 const length_characters = ascii_set("hlLqjzZt")
+const macro_size_characters = ascii_set_where(c => c is '0'..='9' | 'A'..='Z')
 
 // `unnumbered` counts the reads so far that had no number. Each takes the next argument.
 type Parser { input: Scanner, unnumbered: Int = 0 }
@@ -140,24 +144,43 @@ fn Parser.precision(edit self) -> Amount {
   if amount is :absent { :fixed("", 0) } else { amount }
 }
 
+// Consumes the rest of a macro, after its <PRI.
+fn Parser.macro(edit self) -> (Conversion, Kind?) {
+  letter = @input.next() else fail Mistake.unfinished
+  size = @input.eat_while(macro_size_characters)
+  if not @input.eat(">") or letter is not 'd' | 'i' | 'o' | 'u' | 'x' | 'X' { fail Mistake.unknown }
+
+  length = kinds.macro_length(size) else fail Mistake.unknown
+  conversion = Conversion { written: "<PRI{letter}{size}>", expanded: "{length}{letter}", letter }
+  (conversion, kinds.of_conversion(size, letter))
+}
+
+// The kind is none if the conversion doesn't read a value that may be printed.
+fn Parser.conversion(edit self) -> (Conversion, Kind?) {
+  if @input.eat("<PRI") { return @macro() }
+
+  length = @input.eat_while(length_characters)
+  letter = @input.next() else fail Mistake.unfinished
+  written = "{length}{letter}"
+  (Conversion { written, expanded: written, letter }, kinds.of_conversion(length, letter))
+}
+
 // Consumes what follows the % at `start`. Returns none for %m, which prints the last error's text.
 fn Parser.placeholder(edit self, start: Size, before: Str) -> Placeholder? {
   number = @number()
   flags = @input.eat_while(flag_characters)
   width = @amount()
   precision = @precision()
-  length = @input.eat_while(length_characters)
-  letter = @input.next() else fail Mistake.unfinished
+  (conversion, kind) = @conversion()
 
-  if letter == 'n' { fail Mistake.writes_memory }
+  if conversion.letter == 'n' { fail Mistake.writes_memory }
 
   names_argument = number is not none or width is :star(_) or precision is :star(_)
-  if letter == 'm' and length.is_empty() and not names_argument { return none }
+  if conversion.written == "m" and not names_argument { return none }
 
-  kind = kinds.of_conversion(length, letter) else fail Mistake.unknown
-  value = @read(number, kind)
+  value = @read(number, kind else fail Mistake.unknown)
   written = @input.text_since(start)
-  Placeholder { before, written, flags, width, precision, length, letter, value }
+  Placeholder { before, written, flags, width, precision, conversion, value }
 }
 
 pub fn parse(text: Str) -> Format {

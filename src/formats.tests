@@ -29,7 +29,9 @@ test "spellings of one type are the same kind" {
 }
 
 test "different C types are different kinds" {
-  all = "%hhd %hhu %hd %hu %d %u %ld %lu %lld %llu %jd %ju %zd %zu %td %tu %f %Lf %c %lc %s %ls %p"
+  all = "%hhd %hhu %hd %hu %d %u %ld %lu %lld %llu %jd %ju %zd %zu %td %tu "
+    + "%<PRId8> %<PRIu8> %<PRIi16> %<PRIo16> %<PRId32> %<PRIx32> %<PRId64> %<PRIX64> "
+    + "%<PRIdPTR> %<PRIuPTR> %f %Lf %c %lc %s %ls %p"
   expect parse(all).reads().map(read => read.kind) == Kind.all
 }
 
@@ -37,6 +39,9 @@ test "what printf doesn't define is refused" {
   expect parse("100%") fails Malformed { written: "%", mistake: :unfinished }
   expect parse("%1$l") fails Malformed { written: "%1$l", mistake: :unfinished }
   expect parse("5% über") fails Malformed { written: "% ü", mistake: :unknown }
+  expect parse(
+    each("%<PRIu7>", "%<PRIs64>", "%<PRIu>", "%<PRIu64", "%l<PRIu64>", "%<b>")
+  ) fails Malformed { mistake: :unknown, .. }
   expect parse("a %hn b") fails Malformed { written: "%hn", mistake: :writes_memory }
   expect parse(
     each("%y", "%hs", "%llld", "%5%", "%1$m", "%*m", "%*5d", "%$s", "%.-1f")

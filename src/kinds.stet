@@ -19,6 +19,16 @@ pub table Kind       | description: Str {
   size               | "a size_t"
   ptrdiff            | "a ptrdiff_t"
   unsigned_ptrdiff   | "an unsigned ptrdiff_t"
+  int8               | "an int8_t"
+  uint8              | "a uint8_t"
+  int16              | "an int16_t"
+  uint16             | "a uint16_t"
+  int32              | "an int32_t"
+  uint32             | "a uint32_t"
+  int64              | "an int64_t"
+  uint64             | "a uint64_t"
+  intptr             | "an intptr_t"
+  uintptr            | "a uintptr_t"
   double             | "a double"
   long_double        | "a long double"
   character          | "a character"
@@ -28,16 +38,21 @@ pub table Kind       | description: Str {
   pointer            | "a pointer"
 }
 
-// The signed and the unsigned type for each length modifier.
+// The signed and the unsigned type for each length modifier, and for each size of a PRI macro.
 table integers(length: Str) -> (Kind, Kind)? {
   "hh"               => (:signed_char, :unsigned_char)
   "h"                => (:short, :unsigned_short)
   ""                 => (:int, :unsigned_int)
   "l"                => (:long, :unsigned_long)
   "ll" or "L" or "q" => (:long_long, :unsigned_long_long)
-  "j"                => (:intmax, :uintmax)
+  "j" or "MAX"       => (:intmax, :uintmax)
   "z" or "Z"         => (:ssize, :size)
   "t"                => (:ptrdiff, :unsigned_ptrdiff)
+  "8" or "LEAST8"    => (:int8, :uint8)
+  "16" or "LEAST16"  => (:int16, :uint16)
+  "32" or "LEAST32"  => (:int32, :uint32)
+  "64" or "LEAST64"  => (:int64, :uint64)
+  "PTR"              => (:intptr, :uintptr)
   else               => none
 }
 
@@ -55,4 +70,12 @@ pub fn of_conversion(length: Str, letter: Char) -> Kind? {
     ("", 'p') => :pointer
     else => none
   }
+}
+
+// The length modifier that a PRI macro of this size has in glibc on a 64-bit machine.
+pub table macro_length(size: Str) -> Str? {
+  "8" or "16" or "32"                 => ""
+  "LEAST8" or "LEAST16" or "LEAST32"  => ""
+  "64" or "LEAST64" or "MAX" or "PTR" => "l"
+  else                                => none
 }

@@ -70,7 +70,7 @@ pub fn find_matches(original: [Placeholder], translation: [Placeholder]) -> List
   }
 
   by_shape = try rest.split(shape)
-  by_letter = refine(by_shape, placeholder => placeholder.letter)
+  by_letter = refine(by_shape, placeholder => placeholder.conversion.letter)
   by_spelling = refine(by_letter, placeholder => placeholder.spelling())
   matches + by_spelling.map(group => group.to_match())
 }

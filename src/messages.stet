@@ -35,6 +35,9 @@ table reported_as(kind: Kind, letter: Char) -> CType {
   :long_long or :unsigned_long_long            | _   => :long
   :intmax or :uintmax or :ssize or :size       | _   => :long
   :ptrdiff or :unsigned_ptrdiff                | _   => :long
+  :int8 or :int16 or :int32                    | _   => :int
+  :uint8 or :uint16 or :uint32                 | _   => :int
+  :int64 or :uint64 or :intptr or :uintptr     | _   => :long
   :double                                      | _   => :double
   :long_double                                 | _   => :long_double
   :wide_character                              | 'C' => :wide_char
@@ -50,7 +53,8 @@ fn expected_types(format: Format, count: Size) -> List<CType> {
   for placeholder in format.placeholders {
     if placeholder.width is :star(width) { types[width.argument - 1] = :int }
     if placeholder.precision is :star(precision) { types[precision.argument - 1] = :int }
-    types[placeholder.value.argument - 1] = reported_as(placeholder.value.kind, placeholder.letter)
+    value = placeholder.value
+    types[value.argument - 1] = reported_as(value.kind, placeholder.conversion.letter)
   }
 
   types
@@ -77,13 +81,30 @@ fn confirm(text: Str, take format: Format, answer: Answer) -> Message {
   Message { text, format, reads, count }
 }
 
+// Returns the text as gettext would hand it to printf. It isn't rebuilt from the scan, so that the
+// C library still sees anything that the scan missed.
+fn expand_macros(text: Str, format: Format) -> Text {
+  var expanded: Text = text
+  for conversion in Set.of(format.placeholders.map(placeholder => placeholder.conversion)) {
+    if conversion.written != conversion.expanded {
+      expanded = expanded.replace(conversion.written, conversion.expanded)
+    }
+  }
+
+  expanded
+}
+
 pub fn Message.parse(text: Str) -> Message {
-  claim if succeeds { Glibc.parse_printf_format(format: text) called }
+  claim if succeeds {
+    Glibc.parse_printf_format(format: expand_macros(text, result.format)) called
+  }
+
   claim if succeeds { result.text == text and result.format == formats.parse(text) }
 
   // C would see only what comes before a zero byte.
   if text.has(0) { fail Unreadable.zero_byte }
 
   format = formats.parse(text) catch malformed { fail Unreadable.malformed(malformed) }
-  confirm(text, format, Glibc.parse_printf_format(text, max_arguments))
+  answer = Glibc.parse_printf_format(expand_macros(text, format), max_arguments)
+  confirm(text, format, answer)
 }

@@ -38,6 +38,11 @@ test "the C library and the scan agree on every conversion" {
   expect Message.parse("%3$-*1$.*2${conversion} %m %%").count == 3
 }
 
+test "the C library and the scan agree on every macro" {
+  size = each("8", "16", "32", "64", "LEAST8", "LEAST16", "LEAST32", "LEAST64", "MAX", "PTR")
+  expect Message.parse("%5<PRI{each("d", "u")}{size}> %%<PRIu64> %s").count == 2
+}
+
 test "the count is bounded" {
   expect Message.parse("%d".repeat(4096)).count == 4096
   expect Message.parse("%d".repeat(4097)) fails :too_many_arguments(4097)

@@ -11,6 +11,8 @@ test "her flags, widths and percent signs stay as they are" {
     == "%m: %2$-9s$ 1$ %3$'.f für %1$03i %%"
 }
 
+expect repair_of("%<PRIu64> in %s", "%s: %9<PRIu64>") == "%2$s: %1$9<PRIu64>"
+
 test "a star goes with its value" {
   expect repair_of("%d: %*.*s", "%*.*s: %d") == "%4$*2$.*3$s: %1$d"
   expect repair_of("%d: %.*s", "%3$.*s: %1$d") == "%3$.*2$s: %1$d"
