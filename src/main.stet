@@ -1,4 +1,4 @@
-// placeholders FILE...
+// placeholders [--quiet] FILE...
 //
 // Checks the translations in gettext PO files, and prints a report on each file.
 import cli
@@ -8,11 +8,14 @@ import ./catalog { Entry }
 import ./report { Report }
 
 // Checks the translations in PO files for placeholders that would crash or garble a program.
-data Options { files: Files }
+data Options {
+  files: Files,
+  quiet: Bool,  // show only the translations that fail
+}
 
 type Files = List<cli.File> where it.size > 0, "name at least one PO file"
 
-Options is cli.Cli { files as "FILE" }
+Options is cli.Cli { files as "FILE", quiet as "-q --quiet" }
 
 // A run's exit code is the highest of its files'.
 const all_passed: u8 = 0
@@ -29,12 +32,12 @@ fn read_catalog(file: cli.File) -> List<Entry> {
   }
 }
 
-fn check_file(file: cli.File) -> u8 {
+fn check_file(file: cli.File, is_quiet: Bool) -> u8 {
   entries = read_catalog(file) catch e {
     return io.report(unreadable_file, "placeholders: {system.unquoted_line(e.message)}")
   }
 
-  findings = Report.new(file.text(), entries)
+  findings = Report.new(file.text(), entries, is_quiet)
   io.write_stdout(findings.text())
   if findings.failed > 0 { some_failed } else { all_passed }
 }
@@ -44,7 +47,7 @@ fn main() -> u8 {
 
   var exit_code = all_passed
   for file in options.files {
-    file_code = check_file(file) catch e {
+    file_code = check_file(file, options.quiet) catch e {
       return io.report(lost_output, "placeholders: the report is incomplete: {e}")
     }
 

@@ -109,6 +109,23 @@ test "a choice is left to her, and doesn't fail the run" with scenarios {
   })
 }
 
+test "--quiet shows only what fails, and still counts the warnings" with scenarios {
+  stdout = """
+    de.po:4: error: it reads argument 1 as a string, but the program passes an int
+    de.po:4: warning: nothing shows which argument goes with "%s" and "%s"; choose by writing 2$ or 3$ after the %
+      original:    "%d: %s to %s"
+      translation: "%s nach %s: %d"
+      arguments:   "%1$d: %2$s to %3$s"
+
+    de.po: 1 passed (1 with warnings), 1 failed
+
+    """
+  with_tool(() => {
+    write_file("de.po", pair("%s to %s", "%s nach %s") + pair("%d: %s to %s", "%s nach %s: %d"))
+    expect run_command("--quiet de.po") == CommandResult { exit_code: 1, stdout }
+  })
+}
+
 test "each fault is explained" with scenarios {
   with_tool(() => {
     expect error_for("%d", "%d %s") == "it reads argument 2, but the program passes 1 argument"

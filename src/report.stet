@@ -9,6 +9,7 @@ import ./review
 
 pub type Report {
   file_name: Text,
+  is_quiet: Bool,
   findings: Text = "",
   passed: Int = 0,
   passed_with_warnings: Int = 0,
@@ -55,6 +56,7 @@ fn Report.check_messages(
     @passed += 1
     if outcome.warnings.is_empty() { return }
     @passed_with_warnings += 1
+    if @is_quiet { return }
   }
 
   for warning in outcome.warnings {
@@ -94,8 +96,8 @@ fn Report.check_translation(edit self, entry: Entry, translation: Translation) {
   @check_messages(entry, translation, original, translated)
 }
 
-pub fn Report.new(file_name: Str, entries: [Entry]) -> Report {
-  var report = Report { file_name: printf.replace_control_chars(file_name) }
+pub fn Report.new(file_name: Str, entries: [Entry], is_quiet: Bool) -> Report {
+  var report = Report { file_name: printf.replace_control_chars(file_name), is_quiet }
   for entry in entries {
     if entry.is_header() { continue }
 
