@@ -95,6 +95,9 @@ fn Original.stray_percent(self, translation: Message) -> Fault? {
 
 fn Original.type_fault(self, translation: Message) -> Fault? {
   claim (result is none) == every read in translation.reads { is_passed(self, read) }
+  claim if result is some(:wrong_type(read, _) | :extra_argument(read, _)) {
+    translation.reads.has(read) and not is_passed(self, read)
+  }
 
   for read in translation.reads {
     passed = @passed.get(read.argument - 1) else return :extra_argument(read, @passed.size)
@@ -117,6 +120,11 @@ pub fn Original.fault(self, translation: Message) -> Fault? {
   // A safe translation reads only arguments that the program passes, each as its own type.
   claim if result is none {
     every read in translation.reads { is_passed(self, read) }
+  }
+
+  // It's only accused of a wrong type or an extra argument if it has one.
+  claim if result is some(:wrong_type(read, _) | :extra_argument(read, _)) {
+    translation.reads.has(read) and not is_passed(self, read)
   }
 
   // It loses none of them, but for a plural's last.

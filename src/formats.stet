@@ -40,6 +40,15 @@ pub data Malformed { written: Text, mistake: Mistake }
 
 // Returns every use of an argument, in the order that printf makes them.
 pub fn Format.reads(self) -> List<Read> {
+  claim every placeholder in @placeholders { result.has(placeholder.value) }
+  claim every placeholder in @placeholders {
+    if placeholder.width is :star(read) { result.has(read) }
+  }
+
+  claim every placeholder in @placeholders {
+    if placeholder.precision is :star(read) { result.has(read) }
+  }
+
   var reads = List<Read>()
   for placeholder in @placeholders {
     if placeholder.width is :star(width) { reads.push(width) }

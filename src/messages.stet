@@ -13,6 +13,8 @@ pub type Message {
   pub readonly reads: List<Read>,
   pub readonly count: Size,
 }
+  claim @reads == @format.reads()
+
   // The count is bounded, and it's the highest argument that the scan found.
   claim @count <= 4096
   claim every read in @reads { read.argument <= @count }
@@ -61,8 +63,8 @@ fn expected_types(format: Format, count: Size) -> List<CType> {
 }
 
 fn confirm(text: Str, take format: Format, answer: Answer) -> Message {
+  claim if succeeds { result.text == text }
   claim if succeeds { result.count == answer.count and result.format == old format }
-  claim if succeeds { result.reads == result.format.reads() }
   claim if succeeds { answer.types == expected_types(result.format, result.count) }
 
   if answer.count > max_arguments { fail Unreadable.too_many_arguments(answer.count) }

@@ -33,10 +33,8 @@ pub fn suggest(original: Original, translation: Message) -> Message? {
   }
 
   // There's none while she has been told that a choice is hers.
-  claim if result is not none {
-    every warning in review.review(original, translation).warnings {
-      warning is not :ambiguous(_, _)
-    }
+  claim if review.review(original, translation) returns outcome {
+    result is none or not outcome.has_ambiguity()
   }
 
   sources = original.message.format.placeholders

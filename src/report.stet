@@ -64,7 +64,7 @@ fn Report.check_messages(
   }
 
   @add_pair(entry, translation)
-  if outcome.warnings.any(warning => warning is :ambiguous(_, _)) {
+  if outcome.has_ambiguity() {
     @add_detail("arguments", quote(original.message.format.with_numbers()))
   }
 

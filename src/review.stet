@@ -13,6 +13,8 @@ pub type Warning =
 // A translation passes if it has no fault.
 pub data Review { fault: Fault?, warnings: List<Warning> = [] }
 
+pub fn Review.has_ambiguity(self) -> Bool { @warnings.any(warning => warning is :ambiguous(_, _)) }
+
 // Finds a placeholder that has the right type but gets another one's value, as in "%x %u" for
 // "%u %x".
 fn swap_fault(translation: Message, matches: [Match]) -> Fault? {
@@ -67,14 +69,22 @@ fn cautions(original: Original, translation: Message) -> List<Warning> {
   warnings
 }
 
+// Where nothing can be matched, there's no swap or ambiguity to report.
+fn matches_for(original: Original, translation: Message) -> List<Match> {
+  matching.find_matches(original.message.format.placeholders, translation.format.placeholders)
+    else []
+}
+
 pub fn review(original: Original, translation: Message) -> Review {
   claim if result.fault is none {
     every read in translation.reads { compare.is_passed(original, read) }
   }
 
-  // Where nothing can be matched, there's no swap or ambiguity to report.
-  sources = original.message.format.placeholders
-  matches = matching.find_matches(sources, translation.format.placeholders) else []
+  // She's told of an ambiguity exactly when some placeholder has several candidates.
+  claim result.has_ambiguity()
+    == matches_for(original, translation).any(group => not group.is_certain())
+
+  matches = matches_for(original, translation)
   fault = original.fault(translation) else swap_fault(translation, matches)
 
   unsettled = matches.filter(group => not group.is_certain())
