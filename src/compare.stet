@@ -78,6 +78,19 @@ pub fn Original.new(take message: Message, is_plural: Bool = false) -> Original 
   Original { message, passed, is_plural }
 }
 
+// Every form is printed with the same arguments, and the plural shows them all. If the singular
+// takes one for another type, there's no telling which the program passes.
+pub fn Original.of_plural(singular: Message, take plural: Message) -> Original {
+  original = Original.new(plural, is_plural: true)
+  for read in singular.reads {
+    if original.passed.get(read.argument - 1) is some(other) and other != read.kind {
+      fail Fault.two_types(read, other)
+    }
+  }
+
+  original
+}
+
 // A plural form may do without its count, as "eine Datei" does. That's only safe for the last
 // argument, which printf then never has to step over.
 fn Original.required(self) -> Size {

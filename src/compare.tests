@@ -60,3 +60,9 @@ test "an original has to say what the program passes" {
   expect original_of("%1$s %s") fails :mixed_numbering
   expect original_of("100%") fails :unreadable(_)
 }
+
+test "a singular can't contradict its plural" {
+  plural = parse_message("%d files in %s")
+  expect Original.of_plural(parse_message("One file"), plural).passed == [:int, :string]
+  expect Original.of_plural(parse_message("One file in %s"), plural) fails :two_types(_, :int)
+}

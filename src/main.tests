@@ -94,6 +94,23 @@ test "a plural form without its count passes with a warning" with scenarios {
   })
 }
 
+test "a faulty original is shown whole, and blamed on the program" with scenarios {
+  stdout = """
+    de.po:1: error: in the original, it reads argument 1 as both an int and a string
+      singular:    "%s file"
+      original:    "%d files"
+      translation: "%d Datei"
+      advice:      tell the programmer, who can mend it or mark it no-c-format
+
+    de.po: 0 passed, 1 failed
+
+    """
+  with_tool(() => {
+    expect run_on(`msgid "%s file" msgid_plural "%d files" msgstr[0] "%d Datei"`)
+      == CommandResult { exit_code: 1, stdout }
+  })
+}
+
 test "a choice is left to her, and doesn't fail the run" with scenarios {
   stdout = """
     de.po:2: warning: nothing shows which argument goes with "%s" and "%s"; choose by writing 1$ or 2$ after the %

@@ -18,9 +18,14 @@ pub type Report {
   not_printf: Int = 0,
 }
 
-// Every form of a plural is printed with the same arguments, and the plural shows them all.
 fn original_text(entry: Entry) -> Str {
   if entry.plural is some(plural) { plural } else { entry.singular }
+}
+
+fn parse_original(entry: Entry) -> Original {
+  singular = compare.parse_message(entry.singular)
+  plural = entry.plural else return Original.new(singular)
+  Original.of_plural(singular, compare.parse_message(plural))
 }
 
 fn Report.add_heading(edit self, translation: Translation, severity: Str, text: Str) {
@@ -76,10 +81,10 @@ fn Report.check_messages(
 }
 
 fn Report.check_translation(edit self, entry: Entry, translation: Translation) {
-  is_plural = entry.plural is not none
-  original = Original.new(compare.parse_message(original_text(entry)), is_plural) catch fault {
+  original = parse_original(entry) catch fault {
     @failed += 1
     @add_heading(translation, "error", "in the original, {explain.describe_fault(fault)}")
+    if entry.plural is not none { @add_detail("singular", quote(entry.singular)) }
     @add_pair(entry, translation)
     @add_detail("advice", "tell the programmer, who can mend it or mark it no-c-format")
     @findings.add("\n")
