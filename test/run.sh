@@ -28,3 +28,17 @@ expect_text 'moved.po:2: error: it reads argument 1 as a string, but the program
 
 expect_exit 2 missing.po
 expect_text 'no such file or folder'
+
+# The most arguments that printf allows, with the last moved to the front, and then one too many.
+counts=$(awk 'BEGIN { for (i = 0; i < 4095; i++) printf "%%%dd", i + 1 }')
+printf 'msgid "%s"\nmsgstr "%s"\n' "$counts%s" "%s$counts" > most.po
+expect_exit 1 most.po
+expect_text 'repair:      "%4096$s%1$1d%2$2d'
+
+printf 'msgid "%s"\nmsgstr "%s"\n' "$counts%s" "$counts%s%s" > over.po
+expect_exit 1 over.po
+expect_text 'it takes 4097 arguments, and printf allows 4096'
+
+awk 'BEGIN { for (i = 0; i < 50000; i++) print "msgid \"" i ": %d %s\"\nmsgstr \"%s %d\"" }' > many.po
+expect_exit 1 many.po
+expect_text 'many.po: 0 passed, 50000 failed'
