@@ -39,6 +39,17 @@ fn error_for(original: Str, translation: Str) -> Text {
   outcome.stdout.lines()[0].trim_prefix("de.po:2: error: ")
 }
 
+const sample: [u8] = embed "../samples/de.po"
+const sample_report: [u8] = embed "../samples/de.txt"
+
+test "the sample gives the report that's kept beside it" with scenarios {
+  with_tool(() => {
+    write_file("samples/de.po", sample)
+    expect run_command("samples/de.po")
+      == CommandResult { exit_code: 1, stdout: sample_report.utf8_lossy() }
+  })
+}
+
 test "a good catalog passes" with scenarios {
   with_tool(() => {
     expect run_command("good.po") == CommandResult { stdout: good_summary }
