@@ -97,8 +97,12 @@ fn expand_macros(text: Str, format: Format) -> Text {
 }
 
 pub fn Message.parse(text: Str) -> Message {
+  // The C library was asked about this text, and answered just as the scan expects.
   claim if succeeds {
-    Glibc.parse_printf_format(format: expand_macros(text, result.format)) called
+    Glibc.parse_printf_format(format: expand_macros(text, result.format)) returned Answer {
+      count: u64(result.count),
+      types: expected_types(result.format, result.count),
+    }
   }
 
   claim if succeeds { result.text == text and result.format == formats.parse(text) }

@@ -80,6 +80,13 @@ pub fn review(original: Original, translation: Message) -> Review {
     every read in translation.reads { compare.is_passed(original, read) }
   }
 
+  // The comparison's fault always stands, and a swap is the only other.
+  claim if original.fault(translation) is some(fault) {
+    result.fault == fault
+  } else {
+    result.fault is none | some(:swapped(_, _))
+  }
+
   // She's told of an ambiguity exactly when some placeholder has several candidates.
   claim result.has_ambiguity()
     == matches_for(original, translation).any(group => not group.is_certain())
