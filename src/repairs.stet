@@ -4,6 +4,7 @@ import ./formats { Binding }
 import ./matching { Match }
 import ./messages { Message }
 import ./review
+import ./wording
 
 // Numbers each placeholder as its match says. Returns none if that would take a guess.
 fn propose(translation: Message, matches: [Match]) -> Text? {
@@ -21,7 +22,15 @@ fn propose(translation: Message, matches: [Match]) -> Text? {
 
 // Returns the translation with numbers that mend it, or none if numbers alone can't.
 pub fn suggest(original: Original, translation: Message) -> Message? {
-  // A repair differs from her translation only in its numbers.
+  // A repair differs from her translation only in its numbers, both as text and as it's scanned.
+  claim if result is some(repair) {
+    wording.differs_only_in_numbers(repair.text, translation.text)
+  }
+
+  claim if result is some(repair) {
+    wording.apart_from_digits(repair.text) == wording.apart_from_digits(translation.text)
+  }
+
   claim if result is some(repair) {
     repair.format.without_numbers() == translation.format.without_numbers()
   }
@@ -42,8 +51,12 @@ pub fn suggest(original: Original, translation: Message) -> Message? {
 
   // The proposal goes through the scan, the C library and the comparison like any translation.
   repair = Message.parse(try propose(translation, matches)) catch _ { return none }
-  if repair.format.without_numbers() != translation.format.without_numbers() {
+  if not wording.differs_only_in_numbers(repair.text, translation.text) {
     panic("numbering changed the wording")
+  }
+
+  if repair.format.without_numbers() != translation.format.without_numbers() {
+    panic("numbering changed how the placeholders are read")
   }
 
   if review.review(original, repair).fault is none { repair } else { none }

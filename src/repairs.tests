@@ -75,3 +75,14 @@ test "what passes in silence, or is suggested, is what she meant" (pieces: Piece
   expect repair_of(source, written) == if has_twins { none } else { meant }
   expect review.review(original, Message.parse(meant)) == review.Review { fault: none }
 }
+
+// The expected repair is written out here from the same parts, and not by the checker's spelling.
+test "a repair keeps every flag, width, precision and conversion" {
+  flags = each("", "-", "+", " ", "#", "0", "'", "I", "0-0'")
+  (width, precision) = each(("", ""), ("10", ""), ("", "."), ("7", ".0"), ("", ".010"))
+  conversion = each("d", "hhX", "Zu", "lf", "llG", "S", "<PRIxLEAST16>")
+  body = "{flags}{width}{precision}{conversion}"
+  expect repair_of("%{body} %p%m", "ä*1$%%2$%p3$%-5m%{body}4$") == "ä*1$%%2$%2$p3$%-5m%1${body}4$"
+  expect repair_of("%{flags}*.*{conversion} %p", "%p%{flags}*.*{conversion}")
+    == "%4$p%3${flags}*1$.*2${conversion}"
+}
