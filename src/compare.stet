@@ -1,5 +1,5 @@
 // Decides whether a translation is safe to print with the arguments of its original.
-import ./formats { Read }
+import ./formats { Placeholder, Read }
 import ./kinds { Kind }
 import ./messages { Message, Unreadable }
 
@@ -24,6 +24,7 @@ pub type Original {
   claim @passed.size == @message.count
   claim every read in @message.reads { @passed[read.argument - 1] == read.kind }
   claim every argument in 1..=@passed.size { reads_argument(@message, argument) }
+  claim not is_mixed(@message)
 
 spec fn reads_argument(message: Message, argument: Int) -> Bool {
   any read in message.reads { read.argument == argument }
@@ -33,6 +34,66 @@ spec fn reads_argument(message: Message, argument: Int) -> Bool {
 pub spec fn is_passed(original: Original, read: Read) -> Bool {
   reads_argument(original.message, read.argument) and every source in original.message.reads {
     if source.argument == read.argument { source.kind == read.kind }
+  }
+}
+
+// Whether some of its reads have numbers and others don't.
+spec fn is_mixed(message: Message) -> Bool {
+  any a in message.reads {
+    any b in message.reads { a.is_numbered != b.is_numbered }
+  }
+}
+
+// Whether the original takes this argument, and the translation may not do without it.
+spec fn is_needed(original: Original, argument: Int) -> Bool {
+  reads_argument(original.message, argument)
+    and not (original.is_plural and argument == original.message.count)
+}
+
+// Whether the original has a placeholder with the same value, width and precision arguments.
+spec fn has_binding(original: Original, found: Placeholder) -> Bool {
+  any source in original.message.format.placeholders { source.binding() == found.binding() }
+}
+
+spec fn has_space_flag(message: Message) -> Bool {
+  any placeholder in message.format.placeholders { placeholder.flags.has(' ') }
+}
+
+// All that the comparison asks of a translation.
+pub spec fn is_safe(original: Original, translation: Message) -> Bool {
+  not is_mixed(translation)
+    and (every read in translation.reads { is_passed(original, read) })
+    and (every source in original.message.reads {
+      reads_argument(translation, source.argument) or not is_needed(original, source.argument)
+    })
+    and (every found in translation.format.placeholders { has_binding(original, found) })
+    and (has_space_flag(original.message) or not has_space_flag(translation))
+    and translation.format.error_texts == original.message.format.error_texts
+}
+
+// Whether the translation really has this fault.
+spec fn has_fault(original: Original, translation: Message, fault: Fault) -> Bool {
+  placeholders = translation.format.placeholders
+  match fault {
+    :mixed_numbering => is_mixed(translation)
+    :stray_percent(written) => not has_space_flag(original.message)
+      and any found in placeholders { found.written == written and found.flags.has(' ') }
+    :extra_argument(read, passed) =>
+      translation.reads.has(read) and read.argument > passed and passed == original.message.count
+    :wrong_type(read, passed) => translation.reads.has(read)
+      and read.kind != passed
+      and any source in original.message.reads {
+        source.argument == read.argument and source.kind == passed
+      }
+    :left_out(argument) =>
+      is_needed(original, argument) and not reads_argument(translation, argument)
+    :wrong_stars(written) => any found in placeholders {
+      found.written == written and not has_binding(original, found)
+    }
+    :error_texts(translated, wanted) => translated != wanted
+      and translated == translation.format.error_texts
+      and wanted == original.message.format.error_texts
+    :unreadable(_) | :two_types(_, _) | :swapped(_, _) => false
   }
 }
 
@@ -130,6 +191,10 @@ fn Original.star_fault(self, translation: Message) -> Fault? {
 
 // Returns the first thing that would crash or garble the translation, or none if it's safe.
 pub fn Original.fault(self, translation: Message) -> Fault? {
+  // It finds no fault in a safe translation, and names only a fault that's really there.
+  claim (result is none) == is_safe(self, translation)
+  claim if result is some(fault) { has_fault(self, translation, fault) }
+
   // A safe translation reads only arguments that the program passes, each as its own type.
   claim if result is none {
     every read in translation.reads { is_passed(self, read) }
@@ -168,3 +233,6 @@ pub fn Original.fault(self, translation: Message) -> Fault? {
   (translated, original) = (translation.format.error_texts, @message.format.error_texts)
   if translated != original { :error_texts(translated, original) } else { none }
 }
+
+// The comparison can always be satisfied, since a copy of the original passes.
+pub proof fn a_copy_is_safe(original: Original) { claim original.fault(original.message) is none }
