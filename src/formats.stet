@@ -49,6 +49,15 @@ pub fn Format.reads(self) -> List<Read> {
     if placeholder.precision is :star(read) { result.has(read) }
   }
 
+  // It has nothing else.
+  claim every read in result {
+    any placeholder in @placeholders {
+      placeholder.value == read
+        or placeholder.width == :star(read)
+        or placeholder.precision == :star(read)
+    }
+  }
+
   var reads = List<Read>()
   for placeholder in @placeholders {
     if placeholder.width is :star(width) { reads.push(width) }

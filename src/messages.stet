@@ -62,7 +62,16 @@ fn expected_types(format: Format, count: Size) -> List<CType> {
   types
 }
 
+// Whether the C library's answer is within bounds, and is just what the scan expects.
+spec fn agrees(format: Format, answer: Answer) -> Bool {
+  answer.count <= 4096
+    and (every read in format.reads() { read.argument <= answer.count })
+    and (answer.count == 0 or any read in format.reads() { read.argument == answer.count })
+    and answer.types == expected_types(format, Size(answer.count))
+}
+
 fn confirm(text: Str, take format: Format, answer: Answer) -> Message {
+  claim succeeds == agrees(old format, answer)
   claim if succeeds { result.text == text }
   claim if succeeds { result.count == answer.count and result.format == old format }
   claim if succeeds { answer.types == expected_types(result.format, result.count) }
@@ -106,6 +115,11 @@ pub fn Message.parse(text: Str) -> Message {
   }
 
   claim if succeeds { result.text == text and result.format == formats.parse(text) }
+
+  // A text that the scan accepts is refused only if the C library doesn't agree.
+  claim if fails and not text.has(0) and formats.parse(text) returns format {
+    any Glibc.parse_printf_format(_, _) returned answer { not agrees(format, answer) }
+  }
 
   // C would see only what comes before a zero byte.
   if text.has(0) { fail Unreadable.zero_byte }
