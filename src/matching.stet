@@ -1,5 +1,7 @@
 // Works out which of the original's placeholders each translated one stands for. Their order is
 // never a clue, since the order is just what a translator may have changed.
+part proofs/matching
+
 import ./formats { Binding, Placeholder }
 import ./kinds { Kind }
 
@@ -13,15 +15,120 @@ fn shape(placeholder: Placeholder) -> (Kind, Bool, Bool) {
   (placeholder.value.kind, placeholder.width is :star(_), placeholder.precision is :star(_))
 }
 
+// Whether each number that she wrote is that of an original placeholder of the same type.
+pub spec fn has_fitting_numbers(original: [Placeholder], translation: [Placeholder]) -> Bool {
+  every found in translation {
+    not found.value.is_numbered or any source in original {
+      source.binding() == found.binding() and source.value.kind == found.value.kind
+    }
+  }
+}
+
+// Whether she has settled this placeholder with a number that can be believed.
+pub spec fn is_chosen(
+  original: [Placeholder],
+  translation: [Placeholder],
+  found: Placeholder,
+) -> Bool {
+  found.value.is_numbered and has_fitting_numbers(original, translation)
+}
+
+// Whether she has given this source's arguments to a placeholder, by such a number.
+spec fn is_taken(original: [Placeholder], translation: [Placeholder], source: Placeholder) -> Bool {
+  any found in translation {
+    is_chosen(original, translation, found) and found.binding() == source.binding()
+  }
+}
+
+// Whether the two have the same flags, width, precision and conversion.
+spec fn is_spelled_alike(a: Placeholder, b: Placeholder) -> Bool { a.spelling() == b.spelling() }
+
+// Whether `found` has a letter or a spelling in common with `other`, which `source` lacks.
+spec fn shows_difference(other: Placeholder, found: Placeholder, source: Placeholder) -> Bool {
+  letter = found.conversion.letter
+  (other.conversion.letter == letter and source.conversion.letter != letter)
+    or (is_spelled_alike(other, found) and not is_spelled_alike(source, found))
+}
+
+// Whether a type, a star, a letter or a spelling could show that `found` isn't `source`. A letter
+// or a spelling has to be one that the original gives to another placeholder of that shape.
+spec fn is_told_apart(original: [Placeholder], found: Placeholder, source: Placeholder) -> Bool {
+  shape(source) != shape(found) or any other in original {
+    shape(other) == shape(found) and shows_difference(other, found, source)
+  }
+}
+
+// Whether each of its placeholders has just the candidate that she chose. If she chose none, it has
+// every candidate that nothing rules out, and none of another shape.
+pub spec fn Match.is_fair(self, original: [Placeholder], translation: [Placeholder]) -> Bool {
+  @positions.size > 0 and @candidates.size > 0 and every position in @positions {
+    translation.get(position) is some(found)
+      and if is_chosen(original, translation, found) {
+        @candidates == [found.binding()]
+      } else {
+        (every source in original {
+          @candidates.has(source.binding())
+            or is_taken(original, translation, source)
+            or is_told_apart(original, found, source)
+        })
+          and every binding in @candidates {
+            any source in original {
+              source.binding() == binding and shape(source) == shape(found)
+            }
+          }
+      }
+  }
+}
+
+pub spec fn count_shaped(placeholders: [Placeholder], like: Placeholder) -> Int {
+  placeholders.count(each => shape(each) == shape(like))
+}
+
 data Slot { position: Size, placeholder: Placeholder }
 data Group { slots: List<Slot>, sources: List<Placeholder> }
 
 // Divides the group by a clue. Returns none if the translation has more of some sort than the
 // original, because she has then respelled a placeholder, and the clue would mislead.
 fn Group.split<K: Key + Copy>(self, clue: fn(Placeholder) -> K) -> List<Group>? {
+  claim (result is none) == any slot in @slots {
+    @slots.count(other => clue(other.placeholder) == clue(slot.placeholder))
+      > @sources.count(source => clue(source) == clue(slot.placeholder))
+  }
+
+  claim if result is some(parts) {
+    every slot in @slots {
+      any part in parts { part.slots.has(slot) }
+    }
+  }
+
+  claim if result is some(parts) {
+    every part in parts {
+      part.slots.size > 0 and part.sources.size > 0 and every slot in part.slots {
+        @slots.has(slot)
+          and part.sources == @sources.filter(source => clue(source) == clue(slot.placeholder))
+      }
+    }
+  }
+
   sources_by_clue = @sources.group_by(source => clue(source))
+  slots_by_clue = @slots.group_by(slot => clue(slot.placeholder))
   var parts = List<Group>()
-  for key, slots in @slots.group_by(slot => clue(slot.placeholder)) {
+  for key, slots in slots_by_clue {
+    invariant every slot in @slots {
+      _rest.has(clue(slot.placeholder)) or any part in parts { part.slots.has(slot) }
+    }
+
+    invariant every slot in @slots {
+      _rest.has(clue(slot.placeholder))
+        or @slots.count(other => clue(other.placeholder) == clue(slot.placeholder))
+          <= @sources.count(source => clue(source) == clue(slot.placeholder))
+    }
+
+    prove slots == @slots.filter(slot => clue(slot.placeholder) == key)
+    prove @slots.has(slots[0]) and clue(slots[0].placeholder) == key
+    prove slots.size == @slots.count(other => clue(other.placeholder) == clue(slots[0].placeholder))
+    prove (sources_by_clue.get(key)?.size else 0)
+      == @sources.count(source => clue(source) == clue(slots[0].placeholder))
     sources = try sources_by_clue.get(key)
     if slots.size > sources.size { return none }
     parts.push(Group { slots, sources })
@@ -31,10 +138,27 @@ fn Group.split<K: Key + Copy>(self, clue: fn(Placeholder) -> K) -> List<Group>? 
 }
 
 fn refine<K: Key + Copy>(groups: [Group], clue: fn(Placeholder) -> K) -> List<Group> {
+  claim every group in groups {
+    every slot in group.slots {
+      any part in result { part.slots.has(slot) }
+    }
+  }
+
+  claim every part in result {
+    groups.has(part) or any group in groups {
+      part.slots.size > 0 and part.sources.size > 0 and every slot in part.slots {
+        group.slots.has(slot)
+          and part.sources == group.sources.filter(source => clue(source) == clue(slot.placeholder))
+      }
+    }
+  }
+
   groups.flat_map(group => group.split(clue) else [group])
 }
 
 fn Group.to_match(self) -> Match {
+  claim result.lists(self)
+
   Match {
     positions: @slots.map(slot => slot.position),
     candidates: Set.of(@sources.map(source => source.binding())).keys(),
@@ -43,19 +167,100 @@ fn Group.to_match(self) -> Match {
 
 // If one of her numbers is wrong, the others may fit only by chance, so none is believed.
 fn numbers_fit(original: [Placeholder], translation: [Placeholder]) -> Bool {
+  claim result == has_fitting_numbers(original, translation)
+
   known = Set.of(original.map(source => (source.binding(), source.value.kind)))
   translation.all(found => {
     not found.value.is_numbered or known.has((found.binding(), found.value.kind))
   })
 }
 
-// Returns matches that cover each translated placeholder once, or none if the original doesn't
-// have enough placeholders of some shape.
-pub fn find_matches(original: [Placeholder], translation: [Placeholder]) -> List<Match>? {
+// Divides the group by each clue in turn. Returns none if it's short of sources of some shape.
+fn Group.divide(self) -> List<Group>? {
+  claim (result is none) == @has_surplus()
+  claim if result is some(parts) {
+    every slot in @slots {
+      any part in parts { part.slots.has(slot) }
+    }
+  }
+
+  claim if result is some(parts) {
+    every part in parts { part.is_part_of(self) }
+  }
+
+  by_shape = try @split(shape)
+  prove every part in by_shape { part.is_part_of(self) }
+
+  by_letter = refine(by_shape, placeholder => placeholder.conversion.letter)
+  prove every part in by_letter { part.is_part_of(self) } by {
+    prove every group in by_shape {
+      if part.slots.size > 0 and part.sources.size > 0 and every slot in part.slots {
+        group.slots.has(slot)
+          and part.sources == group.sources.filter(
+            source => source.conversion.letter == slot.placeholder.conversion.letter
+          )
+      } {
+        part.is_part_of(self)
+      }
+    } by {
+      narrows(self, group, part)
+    }
+  }
+
+  by_spelling = refine(by_letter, placeholder => placeholder.spelling())
+  prove every part in by_spelling { part.is_part_of(self) } by {
+    prove every group in by_letter {
+      if part.slots.size > 0 and part.sources.size > 0 and every slot in part.slots {
+        group.slots.has(slot)
+          and part.sources
+            == group.sources.filter(source => source.spelling() == slot.placeholder.spelling())
+      } {
+        part.is_part_of(self)
+      }
+    } by {
+      narrows(self, group, part)
+    }
+  }
+
+  by_spelling
+}
+
+// Returns a match for each placeholder that her own number settles, and a group of all that's left.
+fn match_by_number(original: [Placeholder], translation: [Placeholder]) -> (List<Match>, Group) {
+  claim every position, found in translation {
+    if is_chosen(original, translation, found) {
+      any group in result.0 { group.positions.has(position) }
+    } else {
+      any slot in result.1.slots { slot.position == position }
+    }
+  }
+
+  claim every group in result.0 {
+    group.positions.size == 1
+      and group.positions[0] < translation.size
+      and is_chosen(original, translation, translation[group.positions[0]])
+      and group.candidates == [translation[group.positions[0]].binding()]
+  }
+
+  claim result.1.is_left_over(original, translation)
+  claim if every found in translation { not found.value.is_numbered } {
+    result.1.sources == original and result.1.slots.map(slot => slot.placeholder) == translation
+  }
+
   believes_numbers = numbers_fit(original, translation)
   var matches = List<Match>(), taken = Map<Binding, Int>()
   var rest = Group { slots: [], sources: [] }
   for position, placeholder in translation {
+    invariant every binding, times in taken {
+      times <= 0 or any found in translation {
+        is_chosen(original, translation, found) and found.binding() == binding
+      }
+    }
+
+    invariant if every found in translation { not found.value.is_numbered } {
+      rest.slots.map(slot => slot.placeholder) == translation[..position]
+    }
+
     if believes_numbers and placeholder.value.is_numbered {
       matches.push(Match { positions: [position], candidates: [placeholder.binding()] })
       taken.increment(placeholder.binding())
@@ -64,13 +269,69 @@ pub fn find_matches(original: [Placeholder], translation: [Placeholder]) -> List
     }
   }
 
-  for source in original {
+  for index, source in original {
+    invariant every binding, times in taken {
+      times <= 0 or any found in translation {
+        is_chosen(original, translation, found) and found.binding() == binding
+      }
+    }
+
+    invariant every done in original[..index] {
+      rest.sources.has(done) or is_taken(original, translation, done)
+    }
+
+    invariant if every found in translation { not found.value.is_numbered } {
+      rest.sources == original[..index]
+    }
+
     edit times_taken = taken.get_or_insert(source.binding(), 0)
     if times_taken > 0 { times_taken -= 1 } else { rest.sources.push(source) }
   }
 
-  by_shape = try rest.split(shape)
-  by_letter = refine(by_shape, placeholder => placeholder.conversion.letter)
-  by_spelling = refine(by_letter, placeholder => placeholder.spelling())
-  matches + by_spelling.map(group => group.to_match())
+  (matches, rest)
+}
+
+// Returns matches that cover each translated placeholder once, or none if the original doesn't
+// have enough placeholders of some shape.
+pub fn find_matches(original: [Placeholder], translation: [Placeholder]) -> List<Match>? {
+  // There are matches if all her numbers fit, or if she has none and no placeholder to spare.
+  claim if every found in translation { is_chosen(original, translation, found) } {
+    result is not none
+  }
+
+  claim if every found in translation {
+    not found.value.is_numbered
+      and count_shaped(translation, found) <= count_shaped(original, found)
+  } {
+    result is not none
+  }
+
+  // Every placeholder has a match.
+  claim if result is some(groups) {
+    every position in 0..translation.size {
+      any group in groups { group.positions.has(position) }
+    }
+  }
+
+  claim if result is some(groups) {
+    every group in groups { group.is_fair(original, translation) }
+  }
+
+  (chosen, rest) = match_by_number(original, translation)
+  prove every group in chosen { group.is_fair(original, translation) }
+  parts = try rest.divide()
+  others = parts.map(group => group.to_match())
+  prove every index, group in others { group.is_fair(original, translation) } by {
+    fair_part(original, translation, rest, parts[index], group)
+  }
+
+  prove every index, part in parts {
+    every slot in part.slots { others[index].positions.has(slot.position) }
+  }
+
+  prove every slot in rest.slots {
+    any group in others { group.positions.has(slot.position) }
+  }
+
+  chosen + others
 }

@@ -1,0 +1,77 @@
+// What each stage of matching keeps true, and the lemmas that carry it to the next.
+part of matching
+
+// Whether this has the positions of the group's slots, and the bindings of its sources.
+spec fn Match.lists(self, group: Group) -> Bool {
+  @positions == group.slots.map(slot => slot.position)
+    and (every source in group.sources { @candidates.has(source.binding()) })
+    and every binding in @candidates {
+      any source in group.sources { source.binding() == binding }
+    }
+}
+
+// Whether some shape has more slots than sources.
+spec fn Group.has_surplus(self) -> Bool {
+  any slot in @slots {
+    @slots.count(other => shape(other.placeholder) == shape(slot.placeholder))
+      > @sources.count(source => shape(source) == shape(slot.placeholder))
+  }
+}
+
+// Whether this has some of the whole's slots, and only lost sources that are told apart from them.
+spec fn Group.is_part_of(self, whole: Group) -> Bool {
+  @slots.size > 0 and @sources.size > 0 and every slot in @slots {
+    whole.slots.has(slot)
+      and (every source in @sources {
+        whole.sources.has(source) and shape(source) == shape(slot.placeholder)
+      })
+      and every source in whole.sources {
+        @sources.has(source) or is_told_apart(whole.sources, slot.placeholder, source)
+      }
+  }
+}
+
+proof fn narrows(whole: Group, group: Group, part: Group) {
+  require group.is_part_of(whole), part.slots.size > 0, part.sources.size > 0
+  require every slot in part.slots { group.slots.has(slot) }
+  require every source in part.sources { group.sources.has(source) }
+  require every slot in part.slots {
+    every source in group.sources {
+      part.sources.has(source) or shows_difference(part.sources[0], slot.placeholder, source)
+    }
+  }
+
+  claim part.is_part_of(whole)
+}
+
+// Whether this has only placeholders that she didn't settle, and every source that she didn't take.
+spec fn Group.is_left_over(self, original: [Placeholder], translation: [Placeholder]) -> Bool {
+  (every slot in @slots {
+    translation.get(slot.position) == slot.placeholder
+      and not is_chosen(original, translation, slot.placeholder)
+  })
+    and (every source in @sources { original.has(source) })
+    and every source in original {
+      @sources.has(source) or is_taken(original, translation, source)
+    }
+}
+
+proof fn fair_part(
+  original: [Placeholder],
+  translation: [Placeholder],
+  rest: Group,
+  part: Group,
+  group: Match,
+) {
+  require rest.is_left_over(original, translation), part.is_part_of(rest), group.lists(part)
+
+  claim group.is_fair(original, translation)
+
+  prove every slot in part.slots {
+    every source in original {
+      part.sources.has(source)
+        or is_taken(original, translation, source)
+        or is_told_apart(original, slot.placeholder, source)
+    }
+  }
+}
