@@ -185,6 +185,11 @@ fn Parser.conversion(edit self) -> (Conversion, Kind?) {
 
 // Consumes what follows the % at `start`. Returns none for %m, which prints the last error's text.
 fn Parser.placeholder(edit self, start: Size, before: Str) -> Placeholder? {
+  claim @unnumbered >= old @unnumbered
+  claim if succeeds and result is some(found) and not found.value.is_numbered {
+    old @unnumbered < found.value.argument <= @unnumbered
+  }
+
   number = @number()
   flags = @input.eat_while(flag_characters)
   width = @amount()
@@ -201,10 +206,28 @@ fn Parser.placeholder(edit self, start: Size, before: Str) -> Placeholder? {
   Placeholder { before, written, flags, width, precision, conversion, value }
 }
 
+// Whether the placeholders that have no number take their arguments in rising order.
+pub spec fn takes_in_turn(placeholders: [Placeholder]) -> Bool {
+  every j, later in placeholders {
+    every i in 0..j {
+      placeholders[i].value.is_numbered
+        or later.value.is_numbered
+        or placeholders[i].value.argument < later.value.argument
+    }
+  }
+}
+
 pub fn parse(text: Str) -> Format {
+  claim if succeeds { takes_in_turn(result.placeholders) }
+
   var parser = Parser { input: scan.new(text) }
   var placeholders = List<Placeholder>(), wording = "", error_texts = 0
   loop {
+    invariant takes_in_turn(placeholders)
+    invariant every done in placeholders {
+      done.value.is_numbered or done.value.argument <= parser.unnumbered
+    }
+
     wording.add(parser.input.eat_until('%'))
     start = parser.input.offset()
     if not parser.input.eat("%") { return Format { placeholders, after: wording, error_texts } }

@@ -58,6 +58,30 @@ spec fn is_told_apart(original: [Placeholder], found: Placeholder, source: Place
   }
 }
 
+// Whether nothing rules this source out for `found`. Their positions don't come into it.
+pub spec fn may_stand_for(
+  original: [Placeholder],
+  translation: [Placeholder],
+  found: Placeholder,
+  source: Placeholder,
+) -> Bool {
+  not is_taken(original, translation, source) and not is_told_apart(original, found, source)
+}
+
+// Whether the translation has a placeholder that she hasn't settled, and that may stand for either
+// of two arguments.
+pub spec fn has_open_choice(original: [Placeholder], translation: [Placeholder]) -> Bool {
+  any found in translation {
+    not is_chosen(original, translation, found) and any a in original {
+      any b in original {
+        a.binding() != b.binding()
+          and may_stand_for(original, translation, found, a)
+          and may_stand_for(original, translation, found, b)
+      }
+    }
+  }
+}
+
 // Whether each of its placeholders has just the candidate that she chose. If she chose none, it has
 // every candidate that nothing rules out, and none of another shape.
 pub spec fn Match.is_fair(self, original: [Placeholder], translation: [Placeholder]) -> Bool {
@@ -68,8 +92,7 @@ pub spec fn Match.is_fair(self, original: [Placeholder], translation: [Placehold
       } else {
         (every source in original {
           @candidates.has(source.binding())
-            or is_taken(original, translation, source)
-            or is_told_apart(original, found, source)
+            or not may_stand_for(original, translation, found, source)
         })
           and every binding in @candidates {
             any source in original {
@@ -80,8 +103,17 @@ pub spec fn Match.is_fair(self, original: [Placeholder], translation: [Placehold
   }
 }
 
-pub spec fn count_shaped(placeholders: [Placeholder], like: Placeholder) -> Int {
-  placeholders.count(each => shape(each) == shape(like))
+spec fn shaped_like(like: Placeholder, placeholders: [Placeholder]) -> [Placeholder] {
+  placeholders.filter(each => shape(each) == shape(like))
+}
+
+// Whether she has settled every placeholder, or else has no numbers and no placeholder to spare.
+pub spec fn has_room(original: [Placeholder], translation: [Placeholder]) -> Bool {
+  (every found in translation { is_chosen(original, translation, found) })
+    or every found in translation {
+      not found.value.is_numbered
+        and shaped_like(found, translation).size <= shaped_like(found, original).size
+    }
 }
 
 data Slot { position: Size, placeholder: Placeholder }
@@ -294,17 +326,7 @@ fn match_by_number(original: [Placeholder], translation: [Placeholder]) -> (List
 // Returns matches that cover each translated placeholder once, or none if the original doesn't
 // have enough placeholders of some shape.
 pub fn find_matches(original: [Placeholder], translation: [Placeholder]) -> List<Match>? {
-  // There are matches if all her numbers fit, or if she has none and no placeholder to spare.
-  claim if every found in translation { is_chosen(original, translation, found) } {
-    result is not none
-  }
-
-  claim if every found in translation {
-    not found.value.is_numbered
-      and count_shaped(translation, found) <= count_shaped(original, found)
-  } {
-    result is not none
-  }
+  claim if has_room(original, translation) { result is not none }
 
   // Every placeholder has a match.
   claim if result is some(groups) {
@@ -317,8 +339,15 @@ pub fn find_matches(original: [Placeholder], translation: [Placeholder]) -> List
     every group in groups { group.is_fair(original, translation) }
   }
 
+  // So it never makes a choice that's hers.
+  claim if result is some(groups) and has_open_choice(original, translation) {
+    any group in groups { group.candidates.size > 1 }
+  }
+
   (chosen, rest) = match_by_number(original, translation)
   prove every group in chosen { group.is_fair(original, translation) }
+  proof room_is_enough(original, translation, rest)
+
   parts = try rest.divide()
   others = parts.map(group => group.to_match())
   prove every index, group in others { group.is_fair(original, translation) } by {
@@ -333,5 +362,37 @@ pub fn find_matches(original: [Placeholder], translation: [Placeholder]) -> List
     any group in others { group.positions.has(slot.position) }
   }
 
-  chosen + others
+  matches = chosen + others
+  prove every group in matches { group.is_fair(original, translation) }
+  prove every position in 0..translation.size {
+    any group in matches { group.positions.has(position) }
+  }
+
+  proof stays_open(original, translation, matches)
+  matches
+}
+
+// Whether the two have one type, and were written the same way with no star.
+spec fn are_twins(a: Placeholder, b: Placeholder) -> Bool {
+  a.value.kind == b.value.kind
+    and a.conversion == b.conversion
+    and a.flags == b.flags
+    and a.width == b.width
+    and a.precision == b.precision
+}
+
+// The harm, without the rules for clues: if the original has twins, such as two bare %s, and she
+// writes no numbers, then a placeholder that's written as they are is an open choice.
+pub proof fn twins_are_a_choice(
+  original: [Placeholder],
+  translation: [Placeholder],
+  a: Placeholder,
+  b: Placeholder,
+  found: Placeholder,
+) {
+  require original.has(a), original.has(b), a.value.argument != b.value.argument, are_twins(a, b)
+  require every each in translation { not each.value.is_numbered }
+  require translation.has(found), are_twins(a, found)
+
+  claim has_open_choice(original, translation)
 }

@@ -14,6 +14,8 @@ pub type Message {
   pub readonly count: Size,
 }
   claim @reads == @format.reads()
+  claim every placeholder in @format.placeholders { @reads.has(placeholder.value) }
+  claim formats.takes_in_turn(@format.placeholders)
 
   // The count is bounded, and it's the highest argument that the scan found.
   claim @count <= 4096
@@ -71,6 +73,7 @@ spec fn agrees(format: Format, answer: Answer) -> Bool {
 }
 
 fn confirm(text: Str, take format: Format, answer: Answer) -> Message {
+  proved require formats.takes_in_turn(format.placeholders)
   claim succeeds == agrees(old format, answer)
   claim if succeeds { result.text == text }
   claim if succeeds { result.count == answer.count and result.format == old format }

@@ -46,6 +46,13 @@ pub fn suggest(original: Original, translation: Message) -> Message? {
     result is none or not outcome.has_ambiguity()
   }
 
+  // Nor is there one if nothing shows which placeholder is which, whether or not she was told.
+  claim if matching.has_open_choice(
+    original.message.format.placeholders, translation.format.placeholders,
+  ) {
+    result is none
+  }
+
   sources = original.message.format.placeholders
   matches = try matching.find_matches(sources, translation.format.placeholders)
 

@@ -91,7 +91,17 @@ pub fn review(original: Original, translation: Message) -> Review {
   claim result.has_ambiguity()
     == matches_for(original, translation).any(group => not group.is_certain())
 
+  // If nothing shows which placeholder is which, she's told. The only exception is a translation
+  // that fails anyway, and has more placeholders of some shape than the original.
+  spec sources = original.message.format.placeholders
+  spec placeholders = translation.format.placeholders
+  claim if matching.has_open_choice(sources, placeholders) {
+    result.has_ambiguity()
+      or (result.fault is not none and matching.find_matches(sources, placeholders) is none)
+  }
+
   matches = matches_for(original, translation)
+  proof safe_has_room(original, translation)
   fault = original.fault(translation) else swap_fault(translation, matches)
 
   unsettled = matches.filter(group => not group.is_certain())
@@ -99,4 +109,13 @@ pub fn review(original: Original, translation: Message) -> Review {
   if fault is none { warnings.append(cautions(original, translation)) }
 
   Review { fault, warnings }
+}
+
+// A translation that passes always has matches.
+proof fn safe_has_room(original: Original, translation: Message) {
+  spec sources = original.message.format.placeholders
+  spec placeholders = translation.format.placeholders
+  claim if compare.is_safe(original, translation) { matching.has_room(sources, placeholders) }
+
+  if compare.is_safe(original, translation) { matching.enough_sources(sources, placeholders) }
 }

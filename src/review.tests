@@ -1,3 +1,5 @@
+import ./formats
+
 fn review_of(original: Str, translation: Str) -> Review {
   review(Original.new(compare.parse_message(original)), Message.parse(translation))
 }
@@ -49,4 +51,10 @@ test "reading more of a string than the original does gets a warning" {
   expect review_of("%.4s", each("%.4s", "%9.3s", "%.s")) == clean
   expect review_of("%1$.4s %1$s", "%s") == clean
   expect review_of("%.2f", "%f") == clean
+}
+
+test "a placeholder too many fails, and the choice waits until it's mended" {
+  expect review_of("%s to %s", "%s nach %s: %s") == Review {
+    fault: :extra_argument(formats.Read { argument: 3, kind: :string, is_numbered: false }, 2),
+  }
 }

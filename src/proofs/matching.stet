@@ -75,3 +75,64 @@ proof fn fair_part(
     }
   }
 }
+
+proof fn room_is_enough(original: [Placeholder], translation: [Placeholder], rest: Group) {
+  require rest.is_left_over(original, translation)
+  require if every found in translation { not found.value.is_numbered } {
+    rest.sources == original and rest.slots.map(slot => slot.placeholder) == translation
+  }
+
+  claim if has_room(original, translation) { not rest.has_surplus() }
+
+  prove every slot in rest.slots { translation.has(slot.placeholder) }
+
+  if every found in translation { not found.value.is_numbered } {
+    prove every slot in rest.slots {
+      rest.slots.count(other => shape(other.placeholder) == shape(slot.placeholder))
+        == shaped_like(slot.placeholder, translation).size
+    }
+  }
+}
+
+proof fn stays_open(original: [Placeholder], translation: [Placeholder], groups: [Match]) {
+  require every group in groups { group.is_fair(original, translation) }
+  require every position in 0..translation.size {
+    any group in groups { group.positions.has(position) }
+  }
+
+  claim if has_open_choice(original, translation) {
+    any group in groups { group.candidates.size > 1 }
+  }
+}
+
+// Placeholders without numbers each take another argument. So if each has the arguments and the
+// type of an original one, there are enough of those to go round.
+pub proof fn enough_sources(original: [Placeholder], translation: [Placeholder]) {
+  require formats.takes_in_turn(translation)
+  require (every found in translation { found.value.is_numbered })
+    or every found in translation { not found.value.is_numbered }
+  require every found in translation {
+    any source in original {
+      source.binding() == found.binding() and source.value.kind == found.value.kind
+    }
+  }
+
+  claim has_room(original, translation)
+
+  if every found in translation { not found.value.is_numbered } {
+    prove translation.all_distinct(found => found.value.argument)
+    prove every like in translation {
+      shaped_like(like, translation).size <= shaped_like(like, original).size
+    } by {
+      prove every found in shaped_like(like, translation) {
+        any source in shaped_like(like, original) { source.value.argument == found.value.argument }
+      }
+
+      pigeonhole(
+        shaped_like(like, translation),
+        found => found.value.argument,
+        shaped_like(like, original).map(source => source.value.argument),
+      )
+    }
+  }
+}
