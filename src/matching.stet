@@ -68,6 +68,17 @@ pub spec fn may_stand_for(
   not is_taken(original, translation, source) and not is_told_apart(original, found, source)
 }
 
+// Whether she chose the arguments that `found` gets, or else nothing rules them out.
+pub spec fn may_be_in_place(
+  original: [Placeholder],
+  translation: [Placeholder],
+  found: Placeholder,
+) -> Bool {
+  is_chosen(original, translation, found) or any source in original {
+    source.binding() == found.binding() and may_stand_for(original, translation, found, source)
+  }
+}
+
 // Whether the translation has a placeholder that she hasn't settled, and that may stand for either
 // of two arguments.
 pub spec fn has_open_choice(original: [Placeholder], translation: [Placeholder]) -> Bool {

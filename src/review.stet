@@ -15,9 +15,21 @@ pub data Review { fault: Fault?, warnings: List<Warning> = [] }
 
 pub fn Review.has_ambiguity(self) -> Bool { @warnings.any(warning => warning is :ambiguous(_, _)) }
 
+// Whether each of the match's placeholders gets the arguments of one of its candidates.
+spec fn gets_candidates(translation: Message, group: Match) -> Bool {
+  every position in group.positions {
+    if translation.format.placeholders.get(position) is some(found) {
+      group.candidates.has(found.binding())
+    }
+  }
+}
+
 // Finds a placeholder that has the right type but gets another one's value, as in "%x %u" for
 // "%u %x".
 fn swap_fault(translation: Message, matches: [Match]) -> Fault? {
+  claim (result is none) == every group in matches { gets_candidates(translation, group) }
+  claim result is none | some(:swapped(_, _))
+
   for group in matches {
     candidates = Set.of(group.candidates)
     for position in group.positions {
@@ -71,6 +83,20 @@ fn cautions(original: Original, translation: Message) -> List<Warning> {
 
 // Where nothing can be matched, there's no swap or ambiguity to report.
 fn matches_for(original: Original, translation: Message) -> List<Match> {
+  spec sources = original.message.format.placeholders
+  spec placeholders = translation.format.placeholders
+  claim every group in result {
+    gets_candidates(translation, group)
+      or any found in placeholders { not matching.may_be_in_place(sources, placeholders, found) }
+  }
+
+  claim if matching.has_open_choice(sources, placeholders) {
+    result.any(group => not group.is_certain())
+      or (not compare.is_safe(original, translation)
+        and matching.find_matches(sources, placeholders) is none)
+  }
+
+  proof safe_has_room(original, translation)
   matching.find_matches(original.message.format.placeholders, translation.format.placeholders)
     else []
 }
@@ -87,21 +113,25 @@ pub fn review(original: Original, translation: Message) -> Review {
     result.fault is none | some(:swapped(_, _))
   }
 
+  // It's only accused of a swap if a clue rules out the argument that some placeholder gets.
+  spec sources = original.message.format.placeholders
+  spec placeholders = translation.format.placeholders
+  claim if result.fault is some(:swapped(_, _)) {
+    any found in placeholders { not matching.may_be_in_place(sources, placeholders, found) }
+  }
+
   // She's told of an ambiguity exactly when some placeholder has several candidates.
   claim result.has_ambiguity()
     == matches_for(original, translation).any(group => not group.is_certain())
 
   // If nothing shows which placeholder is which, she's told. The only exception is a translation
   // that fails anyway, and has more placeholders of some shape than the original.
-  spec sources = original.message.format.placeholders
-  spec placeholders = translation.format.placeholders
   claim if matching.has_open_choice(sources, placeholders) {
     result.has_ambiguity()
       or (result.fault is not none and matching.find_matches(sources, placeholders) is none)
   }
 
   matches = matches_for(original, translation)
-  proof safe_has_room(original, translation)
   fault = original.fault(translation) else swap_fault(translation, matches)
 
   unsettled = matches.filter(group => not group.is_certain())
@@ -109,6 +139,11 @@ pub fn review(original: Original, translation: Message) -> Review {
   if fault is none { warnings.append(cautions(original, translation)) }
 
   Review { fault, warnings }
+}
+
+// The whole check can be satisfied, since a copy of the original passes.
+pub proof fn a_copy_passes(original: Original) {
+  claim review(original, original.message).fault is none
 }
 
 // A translation that passes always has matches.
