@@ -18,6 +18,9 @@ pub fn Entry.is_translated(self) -> Bool { @translations.any(form => not form.te
 
 // An entry with no flag counts as a printf format, since a program may well print it as one.
 pub fn Entry.is_printf(self) -> Bool {
+  // Only a flag about its format excuses it, and none does if it's also flagged as C's.
+  claim result or (not @flags.has("c-format") and any flag in @flags { flag.ends_with("-format") })
+
   if @flags.has("c-format") or @flags.has("possible-c-format") { return true }
   if @flags.has("no-c-format") { return false }
 

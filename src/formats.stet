@@ -38,8 +38,17 @@ pub data Format {
 pub type Mistake = unfinished | unknown | writes_memory | number_out_of_range
 pub data Malformed { written: Text, mistake: Mistake }
 
+spec fn Amount.all_reads(self) -> [Read] {
+  if self is :star(read) { [read] } else { [] }
+}
+
+pub spec fn Format.all_reads(self) -> [Read] {
+  @placeholders.flat_map(each => each.width.all_reads() + each.precision.all_reads() + [each.value])
+}
+
 // Returns every use of an argument, in the order that printf makes them.
 pub fn Format.reads(self) -> List<Read> {
+  claim result == @all_reads()
   claim every placeholder in @placeholders { result.has(placeholder.value) }
   claim every placeholder in @placeholders {
     if placeholder.width is :star(read) { result.has(read) }
@@ -47,15 +56,6 @@ pub fn Format.reads(self) -> List<Read> {
 
   claim every placeholder in @placeholders {
     if placeholder.precision is :star(read) { result.has(read) }
-  }
-
-  // It has nothing else.
-  claim every read in result {
-    any placeholder in @placeholders {
-      placeholder.value == read
-        or placeholder.width == :star(read)
-        or placeholder.precision == :star(read)
-    }
   }
 
   var reads = List<Read>()

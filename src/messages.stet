@@ -13,7 +13,7 @@ pub type Message {
   pub readonly reads: List<Read>,
   pub readonly count: Size,
 }
-  claim @reads == @format.reads()
+  claim @reads == @format.all_reads()
   claim every placeholder in @format.placeholders { @reads.has(placeholder.value) }
   claim formats.takes_in_turn(@format.placeholders)
 
@@ -67,8 +67,8 @@ fn expected_types(format: Format, count: Size) -> List<CType> {
 // Whether the C library's answer is within bounds, and is just what the scan expects.
 spec fn agrees(format: Format, answer: Answer) -> Bool {
   answer.count <= 4096
-    and (every read in format.reads() { read.argument <= answer.count })
-    and (answer.count == 0 or any read in format.reads() { read.argument == answer.count })
+    and (every read in format.all_reads() { read.argument <= answer.count })
+    and (answer.count == 0 or any read in format.all_reads() { read.argument == answer.count })
     and answer.types == expected_types(format, Size(answer.count))
 }
 
@@ -117,7 +117,9 @@ pub fn Message.parse(text: Str) -> Message {
     }
   }
 
-  claim if succeeds { result.text == text and result.format == formats.parse(text) }
+  claim if succeeds {
+    result.text == text and formats.parse(text) returns format and result.format == format
+  }
 
   // A text that the scan accepts is refused only if the C library doesn't agree.
   claim if fails and not text.has(0) and formats.parse(text) returns format {

@@ -3,6 +3,7 @@ import printf
 import ./catalog { Entry, Translation, quote }
 import ./compare { Fault, Original }
 import ./explain
+import ./formats
 import ./messages { Message }
 import ./repairs
 import ./review
@@ -18,11 +19,54 @@ pub type Report {
   not_printf: Int = 0,
 }
 
+// The header, an untranslated entry and another language's format are all that's excused.
+spec fn forms_to_check(entry: Entry) -> [Translation] {
+  is_header = entry.singular == "" and entry.context is none
+  is_untranslated = every form in entry.translations { form.text == "" }
+  if is_header or is_untranslated or not entry.is_printf() { [] } else { entry.translations }
+}
+
+// Whether the form reads only arguments that its original takes, each as the original's type.
+// It starts from the entry's own texts, so it also holds the code to comparing the right ones.
+spec fn has_right_types(entry: Entry, form: Translation) -> Bool {
+  formats.parse(entry.plural else entry.singular) returns original
+    and formats.parse(form.text) returns translated
+    and every read in translated.all_reads() {
+      (any source in original.all_reads() { source.argument == read.argument })
+        and every source in original.all_reads() {
+          source.argument != read.argument or source.kind == read.kind
+        }
+    }
+}
+
+spec fn count_wrong_types(entry: Entry) -> Int {
+  forms_to_check(entry).count(form => not has_right_types(entry, form))
+}
+
+pub spec fn all_have_right_types(entries: [Entry]) -> Bool {
+  every entry in entries {
+    every form in forms_to_check(entry) { has_right_types(entry, form) }
+  }
+}
+
+// Whether no message was refused, and no review found a fault.
+spec fn found_no_fault() -> Bool {
+  parse_original never failed
+    and compare.parse_message never failed
+    and every review.review(_, _) returned outcome { outcome.fault is none }
+}
+
 fn original_text(entry: Entry) -> Str {
   if entry.plural is some(plural) { plural } else { entry.singular }
 }
 
 fn parse_original(entry: Entry) -> Original {
+  claim if succeeds {
+    result.is_plural == (entry.plural is not none)
+      and formats.parse(entry.plural else entry.singular) returns format
+      and format == result.message.format
+  }
+
   singular = compare.parse_message(entry.singular)
   plural = entry.plural else return Original.new(singular)
   Original.of_plural(singular, compare.parse_message(plural))
@@ -54,6 +98,16 @@ fn Report.check_messages(
   original: Original,
   translated: Message,
 ) {
+  spec passes = review.review(original, translated).fault is none
+  claim @passed == old @passed + Int(passes) and @failed == old @failed + Int(not passes)
+
+  // What's shown as a repair is the text of one that was suggested for this pair.
+  claim before Report.add_detail(_, label, text) {
+    label != "repair" or any repairs.suggest(source, written) returned some(repair) {
+      source == original and written == translated and text == quote(repair.text)
+    }
+  }
+
   outcome = review.review(original, translated)
   if outcome.fault is some(fault) {
     @add_fault(translation, fault)
@@ -81,6 +135,22 @@ fn Report.check_messages(
 }
 
 fn Report.check_translation(edit self, entry: Entry, translation: Translation) {
+  // It's counted once, as passed or as failed.
+  claim @passed >= old @passed and @failed >= old @failed
+  claim @passed + @failed == old @passed + old @failed + 1
+
+  // It passes just when both messages were accepted, and their review found no fault.
+  claim (@failed == old @failed) == found_no_fault()
+  claim if @failed == old @failed {
+    any parse_original(asked) returned original {
+      asked == entry and any compare.parse_message(text) returned translated {
+        text == translation.text and review.review(original, translated).fault is none
+      }
+    }
+  }
+
+  claim @failed > old @failed or has_right_types(entry, translation)
+
   original = parse_original(entry) catch fault {
     @failed += 1
     @add_heading(translation, "error", "in the original, {explain.describe_fault(fault)}")
@@ -101,18 +171,49 @@ fn Report.check_translation(edit self, entry: Entry, translation: Translation) {
   @check_messages(entry, translation, original, translated)
 }
 
-pub fn Report.new(file_name: Str, entries: [Entry], is_quiet: Bool) -> Report {
-  var report = Report { file_name: printf.replace_control_chars(file_name), is_quiet }
-  for entry in entries {
-    if entry.is_header() { continue }
+fn Report.check_entry(edit self, entry: Entry) {
+  claim @passed + @failed == old @passed + old @failed + forms_to_check(entry).size
+  claim @failed >= old @failed + count_wrong_types(entry)
+  claim (@failed == old @failed) == found_no_fault()
 
-    if not entry.is_translated() {
-      report.untranslated += 1
-    } else if not entry.is_printf() {
-      report.not_printf += 1
-    } else {
-      for translation in entry.translations { report.check_translation(entry, translation) }
+  if entry.is_header() { return }
+
+  if not entry.is_translated() {
+    @untranslated += 1
+  } else if not entry.is_printf() {
+    @not_printf += 1
+  } else {
+    spec (passed, failed) = (@passed, @failed)
+    for index, translation in entry.translations {
+      invariant @passed + @failed == passed + failed + index
+      invariant @failed
+        >= failed + entry.translations[..index].count(form => not has_right_types(entry, form))
+      invariant (@failed == failed) == found_no_fault()
+
+      @check_translation(entry, translation)
     }
+  }
+}
+
+pub fn Report.new(file_name: Str, entries: [Entry], is_quiet: Bool) -> Report {
+  // Every form of every entry is counted once, and as a failure if it has a wrong type.
+  claim result.passed + result.failed == entries.sum(entry => forms_to_check(entry).size)
+  claim result.failed >= entries.sum(entry => count_wrong_types(entry))
+  claim result.failed >= 0
+  claim result.failed > 0 or all_have_right_types(entries)
+
+  // There's a failure just when a message was refused, or a review found a fault.
+  claim (result.failed == 0) == found_no_fault()
+
+  var report = Report { file_name: printf.replace_control_chars(file_name), is_quiet }
+  for index, entry in entries {
+    invariant report.passed + report.failed
+      == entries[..index].sum(done => forms_to_check(done).size)
+    invariant report.failed >= entries[..index].sum(done => count_wrong_types(done))
+    invariant report.failed >= 0 and (report.failed == 0) == found_no_fault()
+    invariant report.failed > 0 or all_have_right_types(entries[..index])
+
+    report.check_entry(entry)
   }
 
   report
