@@ -26,13 +26,42 @@ const lost_output: u8 = 3
 type BadFile { message: Text }
 
 fn read_catalog(file: cli.File) -> List<Entry> {
+  claim if succeeds {
+    any io.read_text(path, _) returned text {
+      path == file.path() and catalog.parse(text) returns entries and entries == result
+    }
+  }
+
   text = io.read_text(file.path()) catch e { fail BadFile { message: e.unquoted() } }
   catalog.parse(text) catch e {
     fail BadFile { message: "{file.text()}:{e.line}: {e.message}" }
   }
 }
 
+// Whether the file was read, and none of its translations reads an argument as the wrong type.
+spec fn is_cleared(file: cli.File) -> Bool {
+  any read_catalog(asked) returned entries {
+    asked == file and report.all_have_right_types(entries)
+  }
+}
+
 fn check_file(file: cli.File, is_quiet: Bool) -> u8 {
+  claim if succeeds { result <= 2 and (result == 2) == (read_catalog failed _) }
+
+  // The code is that of the report on this file's entries, and that report was printed.
+  claim if succeeds and result != 2 {
+    any read_catalog(asked) returned entries {
+      asked == file
+        and any Report.new(_, checked, _) returned findings {
+          checked == entries
+            and result == Int(findings.failed > 0)
+            and io.printed() == findings.text()
+        }
+    }
+  }
+
+  claim if succeeds and result == 0 { is_cleared(file) }
+
   entries = read_catalog(file) catch e {
     return io.report(unreadable_file, "placeholders: {system.unquoted_line(e.message)}")
   }
@@ -42,12 +71,27 @@ fn check_file(file: cli.File, is_quiet: Bool) -> u8 {
   if findings.failed > 0 { some_failed } else { all_passed }
 }
 
-fn main() -> u8 {
-  options = cli.read<Options>("placeholders") catch e { return cli.report(e) }
+fn check_files(files: Files, is_quiet: Bool) -> u8 {
+  // The code is 0 only if no file has a wrong type.
+  claim result != 0 or every file in files { is_cleared(file) }
+
+  // It's the highest of the files' codes, unless the report was lost.
+  claim (result == 3) == (check_file failed _)
+  claim every check_file(_, _) returned code { code <= result }
+  claim result == 3 or any check_file(_, _) returned code { code == result }
 
   var exit_code = all_passed
-  for file in options.files {
-    file_code = check_file(file, options.quiet) catch e {
+  for index, file in files {
+    invariant exit_code != 0 or every done in files[..index] { is_cleared(done) }
+    invariant exit_code <= 2 and check_file never failed
+    invariant every check_file(_, _) returned code { code <= exit_code }
+    invariant if index == 0 {
+      exit_code == 0
+    } else {
+      any check_file(_, _) returned code { code == exit_code }
+    }
+
+    file_code = check_file(file, is_quiet) catch e {
       return io.report(lost_output, "placeholders: the report is incomplete: {e}")
     }
 
@@ -55,4 +99,14 @@ fn main() -> u8 {
   }
 
   exit_code
+}
+
+fn main() -> u8 {
+  // The exit code is that of checking the files that were named.
+  claim after cli.read<Options>(_, _, _, _, _) returned options {
+    any check_files(files, _) returned code { files == options.files and code == result }
+  }
+
+  options = cli.read<Options>("placeholders") catch e { return cli.report(e) }
+  check_files(options.files, options.quiet)
 }
