@@ -209,3 +209,105 @@ test "a lost report isn't a pass" with scenarios {
     expect process.wait_for_exit(1m) == 3
   })
 }
+
+// Each is a translation of "%d: %s, %s", with the headings that it should get.
+table Form  | text: Str             | fails_check: Bool | warns: Bool {
+  numbered  | "%3$s, %2$s: %1$d"    | false             | false
+  unsettled | "%d: %s; %s"          | false             | true
+  moved     | "%s, %s: %d"          | true              | true
+  hidden    | `%1$d %2$s %3$\154s`  | true              | false
+  malformed | "%1$d: %2$s, %3$s 5%" | true              | false
+  empty     | ""                    | true              | false
+}
+
+table Preamble | text: Str                               | is_checked: Bool {
+  nothing      | ""                                      | true
+  fuzzy        | "#, fuzzy, c-format\n#| msgid \"%s\"\n" | true
+  context      | "\n# no-c-format\nmsgctxt \"\"\n"       | true
+  obsolete     | "#, no-c-format\n#~ msgid \"a\"\n#~ msgstr \"\"\n" | true
+  plain        | "#, no-c-format\n"                      | false
+  python       | "#, python-format\n"                    | false
+}
+
+type Forms = List<Form> where 1 <= it.size <= 4
+data ModelEntry { preamble: Preamble, forms: Forms, has_faulty_original: Bool }
+type ModelEntries = List<ModelEntry> where it.size <= 5
+type ModelFiles = List<ModelEntries> where 1 <= it.size <= 3
+
+// A catalog, and the start of each line of its report that isn't a detail.
+data ModelCatalog { contents: Text = "", headings: List<Text> = [], failed: Int = 0 }
+
+fn model_catalog(name: Str, entries: [ModelEntry], is_quiet: Bool) -> ModelCatalog {
+  var model = ModelCatalog {}, passed = 0, warned = 0
+  for entry in entries {
+    is_plural = entry.forms.size > 1
+    original = if entry.has_faulty_original { "%d: %s, %s %" } else { "%d: %s, %s" }
+    model.contents.add(entry.preamble.text)
+    model.contents.add(if is_plural { `msgid "one" msgid_plural` } else { "msgid" })
+    model.contents.add(" \"{original}\"\n")
+
+    is_checked = entry.preamble.is_checked and entry.forms.any(form => form != :empty)
+    for index, form in entry.forms {
+      place = "{name}:{model.contents.count("\n") + 1}"
+      keyword = if is_plural { "msgstr[{index}]" } else { "msgstr" }
+      model.contents.add("{keyword} \"\"\n\"{form.text}\"\n")
+      if not is_checked { continue }
+
+      is_failure = form.fails_check or entry.has_faulty_original
+      warns = form.warns and not entry.has_faulty_original
+      if is_failure {
+        model.failed += 1
+        model.headings.push("{place}: error: ")
+      } else {
+        passed += 1
+        warned += Int(warns)
+      }
+
+      if warns and (is_failure or not is_quiet) { model.headings.push("{place}: warning: nothing") }
+    }
+  }
+
+  warnings = if warned > 0 { " ({warned} with warnings)" } else { "" }
+  model.headings.push("{name}: {passed} passed{warnings}, {model.failed} failed")
+  model
+}
+
+test "each form of each entry of each file is reported and counted" (
+  files: ModelFiles,
+  is_quiet: Bool,
+) with scenarios {
+  with_tool(() => {
+    var command = if is_quiet { "-q" } else { "" }, headings = List<Text>(), failed = 0
+    for index, entries in files {
+      model = model_catalog("{index}.po", entries, is_quiet)
+      write_file("{index}.po", model.contents)
+      command.add(" {index}.po")
+      headings.extend(model.headings)
+      failed += model.failed
+    }
+
+    outcome = run_command(command)
+    expect outcome.exit_code == Int(failed > 0) and outcome.stderr == ""
+
+    lines = outcome.stdout.lines().filter(line => not line.is_empty() and not line.starts_with(" "))
+    expect lines.size == headings.size
+    for index, heading in headings { expect lines[index].first_bytes(heading.size) == heading }
+  })
+}
+
+test "a file that can't be read outranks a failure, in either order" with scenarios {
+  with_tool(() => {
+    write_file("bad.po", pair("%d", "%s"))
+    expect run_command(each("bad.po missing.po", "missing.po bad.po")).exit_code == 2
+  })
+}
+
+test "a repair that's pasted back passes, whatever it had to escape" with scenarios {
+  with_tool(() => {
+    report = run_on(pair("%d %s", `\"\x25s\"\t\\\0331" "\342\200\217%d\n`)).stdout
+    repair = report.lines()[3].trim_prefix("  repair:      ")
+    expect repair == `"\"%2$s\"\t\\\0331\342\200\217%1$d\n"`
+    expect run_on(`msgid "%d %s" msgstr ` + repair)
+      == CommandResult { stdout: "de.po: 1 passed, 0 failed\n" }
+  })
+}
