@@ -57,3 +57,67 @@ test "numbers go on and come off, and nothing else changes" {
   expect parse(plain).with_numbers() == numbered
   expect parse(numbered).without_numbers() == plain
 }
+
+expect parse("%<PRI") fails Malformed { written: "%<PRI", mistake: :unfinished }
+
+table Wording | text: Str {
+  nothing     | ""
+  percent     | "%%"
+  disguised   | "%%d 1$ *"
+  error       | "é%-9m"
+}
+
+table Ending | text: Str  | kind: Kind {
+  int        | "i"        | :int
+  string     | "s"        | :string
+  wide       | "ls"       | :wide_string
+  real       | "LG"       | :long_double
+  macro      | "<PRIx64>" | :uint64
+}
+
+type Number = Int where 1 <= it <= 12
+type Extent = absent | fixed(u8) | star(Number?)
+
+data Part {
+  wording: Wording,
+  number: Number?,
+  flag: Flag,
+  width: Extent,
+  precision: Extent,
+  ending: Ending,
+}
+
+type Flag = Int where 0 <= it <= 7
+
+// glibc reports only the last use of an argument, so it wouldn't notice if the scan lost or misread
+// an earlier one. This test knows each use, since it writes them.
+test "the scan finds every read that was written, and no other" (parts: List<Part>) {
+  var text = "", uses = List<(Number?, Kind)>()
+  for part in parts {
+    text.add("{part.wording.text}%{number_text_of(part.number)}")
+    text.add(["", "-", "+", " ", "#", "0", "'", "I"][part.flag])
+    for (point, extent) in [("", part.width), (".", part.precision)] {
+      match extent {
+        :absent => {}
+        :fixed(amount) => text.add("{point}{amount}")
+        :star(number) => {
+          text.add("{point}*{number_text_of(number)}")
+          uses.push((number, :int))
+        }
+      }
+    }
+
+    text.add(part.ending.text)
+    uses.push((part.number, part.ending.kind))
+  }
+
+  format = parse(text)
+  expect format.error_texts == parts.count(part => part.wording == :error)
+  expect format.reads() == List.filled_by(uses.size, index => {
+    (number, kind) = uses[index]
+    argument = number else (1 + uses[..index].count(earlier => earlier.0 is none))
+    Read { argument, kind, is_numbered: number is not none }
+  })
+}
+
+fn number_text_of(number: Number?) -> Text { number.map(each => "{each}$") else "" }
