@@ -45,6 +45,7 @@ test "only a flag for something else excuses an entry" {
   pair = "\nmsgid \"a\"\nmsgstr \"b\""
   checked = each("", "#, fuzzy", "#, no-python-format", "#, c-format, sh-format", "# no-c-format")
   expect only_entry(checked + pair).is_printf()
+  expect only_entry("#, possible-c-format, sh-format" + pair).is_printf()
   expect not only_entry(each("#, no-c-format", "#, fuzzy, python-format") + pair).is_printf()
   expect only_entry("#, no-c-format\n#~ msgid \"old\"\n#~ msgstr \"alt\"" + pair).is_printf()
 }

@@ -174,6 +174,24 @@ test "each fault is explained" with scenarios {
   })
 }
 
+// Returns what the first line of the report says about a catalog that passes with a warning.
+fn warning_for(contents: Str) -> Text {
+  outcome = run_on(contents)
+  expect outcome.exit_code == 0
+  outcome.stdout.lines()[0].trim_prefix("de.po:1: warning: ")
+}
+
+test "each warning is explained" with scenarios {
+  with_tool(() => {
+    expect warning_for(`msgid "%.4s" msgstr "%s"`)
+      .starts_with(`"%s" reads past the original's limit of 4,`)
+    expect warning_for(`msgid "a" msgid_plural "%d of %d" msgstr[0] "%d"`)
+      == `nothing shows which argument goes with "%d"; choose by writing 1$ or 2$ after the %`
+    expect warning_for(`msgid "%s%s%s" msgstr "%s%5s%9s"`)
+      == `nothing shows which argument goes with "%s", "%5s" and "%9s"; choose by writing 1$, 2$ or 3$ after the %`
+  })
+}
+
 test "a file that can't be read doesn't stop the others" with scenarios {
   with_tool(() => {
     write_file("cut.po", "\nmsgid \"a\"")

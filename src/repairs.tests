@@ -1,3 +1,5 @@
+import ./glibc
+
 fn repair_of(original: Str, translation: Str) -> Text? {
   suggest(Original.new(Message.parse(original)), Message.parse(translation))?.text
 }
@@ -29,6 +31,13 @@ test "there's no repair that would take a guess" {
 
 test "there's no repair where numbers can't help" {
   expect repair_of("%d files in %s", each("In %s", "In %s: %ld", "%s %d %d", "%s: 5% d")) is none
+}
+
+test "there's no repair that the C library doesn't agree with" {
+  original = Original.new(Message.parse("%d %s"))
+  translation = Message.parse("%s %d")
+  glibc.Glibc.parse_printf_format.answer_next(glibc.Answer { count: 2, types: [:string, :int] })
+  expect suggest(original, translation) is none
 }
 
 table Conversion | spelling: Str {
