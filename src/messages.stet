@@ -13,6 +13,8 @@ pub type Message {
   pub readonly reads: List<Read>,
   pub readonly count: Size,
 }
+  // The text that's shown is the one that was scanned.
+  claim formats.parse(@text) returns scanned and scanned == @format
   claim @reads == @format.all_reads()
   claim every placeholder in @format.placeholders { @reads.has(placeholder.value) }
   claim formats.takes_in_turn(@format.placeholders)
@@ -73,6 +75,7 @@ spec fn agrees(format: Format, answer: Answer) -> Bool {
 }
 
 fn confirm(text: Str, take format: Format, answer: Answer) -> Message {
+  proved require formats.parse(text) returns scanned and scanned == format
   proved require formats.takes_in_turn(format.placeholders)
   claim succeeds == agrees(old format, answer)
   claim if succeeds { result.text == text }

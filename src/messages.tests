@@ -1,3 +1,5 @@
+import ./wording
+
 test "the C library and the scan agree on every conversion" {
   conversion = each(
     "hhd",
@@ -98,4 +100,11 @@ test "whatever the scan accepts, the C library agrees with" (fragments: List<Fra
 
   pieces = format.placeholders.map(found => found.before + found.written)
   expect pieces.join("") + format.after == text
+}
+
+test "numbering whatever the scan accepts keeps its wording" (fragments: List<Fragment>) {
+  text = fragments.map(fragment => fragment.text).join("")
+  format = formats.parse(text) catch _ { return }
+  expect wording.differs_only_in_numbers(format.with_numbers(), text)
+  expect wording.differs_only_in_numbers(format.without_numbers(), text)
 }
