@@ -179,6 +179,8 @@ fn Original.required(self) -> Size {
 // In "50% der Dateien", printf finds the placeholder `% d`. If the original has no use for the
 // space flag, it's taken for a percent sign, even where its type happens to fit.
 fn Original.stray_percent(self, translation: Message) -> Fault? {
+  claim if result is some(fault) { has_fault(self, translation, fault) }
+
   if @message.format.placeholders.any(source => source.flags.has(' ')) { return none }
 
   stray = try translation.format.placeholders.first_where(found => found.flags.has(' '))
@@ -186,6 +188,7 @@ fn Original.stray_percent(self, translation: Message) -> Fault? {
 }
 
 fn Original.type_fault(self, translation: Message) -> Fault? {
+  claim if result is some(fault) { has_fault(self, translation, fault) }
   claim (result is none) == every read in translation.reads { is_passed(self, read) }
   claim if result is some(:wrong_type(read, _) | :extra_argument(read, _)) {
     translation.reads.has(read) and not is_passed(self, read)
@@ -201,6 +204,8 @@ fn Original.type_fault(self, translation: Message) -> Fault? {
 
 // `%d %s` has the types of `%.*s`, but would read past the end of a string that has no terminator.
 fn Original.star_fault(self, translation: Message) -> Fault? {
+  claim if result is some(fault) { has_fault(self, translation, fault) }
+
   bindings = Set.of(@message.format.placeholders.map(source => source.binding()))
   wrong =
     try translation.format.placeholders.first_where(found => not bindings.has(found.binding()))

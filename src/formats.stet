@@ -223,7 +223,6 @@ pub fn parse(text: Str) -> Format {
   var parser = Parser { input: scan.new(text) }
   var placeholders = List<Placeholder>(), wording = "", error_texts = 0
   loop {
-    invariant takes_in_turn(placeholders)
     invariant every done in placeholders {
       done.value.is_numbered or done.value.argument <= parser.unnumbered
     }

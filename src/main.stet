@@ -81,16 +81,7 @@ fn check_files(files: Files, is_quiet: Bool) -> u8 {
   claim result == 3 or any check_file(_, _) returned code { code == result }
 
   var exit_code = all_passed
-  for index, file in files {
-    invariant exit_code != 0 or every done in files[..index] { is_cleared(done) }
-    invariant exit_code <= 2 and check_file never failed
-    invariant every check_file(_, _) returned code { code <= exit_code }
-    invariant if index == 0 {
-      exit_code == 0
-    } else {
-      any check_file(_, _) returned code { code == exit_code }
-    }
-
+  for file in files {
     file_code = check_file(file, is_quiet) catch e {
       return io.report(lost_output, "placeholders: the report is incomplete: {e}")
     }

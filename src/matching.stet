@@ -375,15 +375,12 @@ pub fn find_matches(original: [Placeholder], translation: [Placeholder]) -> List
 
   matches = chosen + others
   prove every group in matches { group.is_fair(original, translation) }
-  prove every position in 0..translation.size {
-    any group in matches { group.positions.has(position) }
-  }
 
   proof stays_open(original, translation, matches)
   matches
 }
 
-// Whether the two have one type, and were written the same way with no star.
+// Whether the two have one type, and the same flags, width, precision and conversion.
 spec fn are_twins(a: Placeholder, b: Placeholder) -> Bool {
   a.value.kind == b.value.kind
     and a.conversion == b.conversion

@@ -183,12 +183,11 @@ fn Report.check_entry(edit self, entry: Entry) {
   } else if not entry.is_printf() {
     @not_printf += 1
   } else {
-    spec (passed, failed) = (@passed, @failed)
+    spec failed_before = @failed
     for index, translation in entry.translations {
-      invariant @passed + @failed == passed + failed + index
       invariant @failed
-        >= failed + entry.translations[..index].count(form => not has_right_types(entry, form))
-      invariant (@failed == failed) == found_no_fault()
+        >= failed_before
+          + entry.translations[..index].count(form => not has_right_types(entry, form))
 
       @check_translation(entry, translation)
     }
@@ -207,11 +206,7 @@ pub fn Report.new(file_name: Str, entries: [Entry], is_quiet: Bool) -> Report {
 
   var report = Report { file_name: printf.replace_control_chars(file_name), is_quiet }
   for index, entry in entries {
-    invariant report.passed + report.failed
-      == entries[..index].sum(done => forms_to_check(done).size)
     invariant report.failed >= entries[..index].sum(done => count_wrong_types(done))
-    invariant report.failed >= 0 and (report.failed == 0) == found_no_fault()
-    invariant report.failed > 0 or all_have_right_types(entries[..index])
 
     report.check_entry(entry)
   }

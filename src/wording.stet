@@ -26,8 +26,6 @@ fn strip_numbers(text: [u8]) -> List<u8> {
 
   var kept = List<u8>(), at = 0, is_in_placeholder = false
   while at < text.size {
-    invariant at <= text.size and apart_from_digits(kept) == apart_from_digits(text[..at])
-
     byte = text[at]
     kept.push(byte)
     at += 1

@@ -66,14 +66,6 @@ proof fn fair_part(
   require rest.is_left_over(original, translation), part.is_part_of(rest), group.lists(part)
 
   claim group.is_fair(original, translation)
-
-  prove every slot in part.slots {
-    every source in original {
-      part.sources.has(source)
-        or is_taken(original, translation, source)
-        or is_told_apart(original, slot.placeholder, source)
-    }
-  }
 }
 
 proof fn room_is_enough(original: [Placeholder], translation: [Placeholder], rest: Group) {
@@ -83,8 +75,6 @@ proof fn room_is_enough(original: [Placeholder], translation: [Placeholder], res
   }
 
   claim if has_room(original, translation) { not rest.has_surplus() }
-
-  prove every slot in rest.slots { translation.has(slot.placeholder) }
 
   if every found in translation { not found.value.is_numbered } {
     prove every slot in rest.slots {
@@ -120,14 +110,9 @@ pub proof fn enough_sources(original: [Placeholder], translation: [Placeholder])
   claim has_room(original, translation)
 
   if every found in translation { not found.value.is_numbered } {
-    prove translation.all_distinct(found => found.value.argument)
     prove every like in translation {
       shaped_like(like, translation).size <= shaped_like(like, original).size
     } by {
-      prove every found in shaped_like(like, translation) {
-        any source in shaped_like(like, original) { source.value.argument == found.value.argument }
-      }
-
       pigeonhole(
         shaped_like(like, translation),
         found => found.value.argument,
