@@ -98,6 +98,8 @@ spec fn has_fault(original: Original, translation: Message, fault: Fault) -> Boo
 }
 
 pub fn parse_message(text: Str) -> Message {
+  claim fails == (Message.parse(text) failed _)
+
   Message.parse(text) catch reason { fail Fault.unreadable(reason) }
 }
 

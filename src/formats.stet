@@ -76,6 +76,15 @@ fn Amount.argument(self) -> Argument? {
 }
 
 pub fn Placeholder.binding(self) -> Binding {
+  // The claims about stars and choices call this too, so a slip here would change them as well.
+  claim result.value == @value.argument
+  claim if @width is :star(read) { result.width == read.argument } else { result.width is none }
+  claim if @precision is :star(read) {
+    result.precision == read.argument
+  } else {
+    result.precision is none
+  }
+
   Binding { value: @value.argument, width: @width.argument(), precision: @precision.argument() }
 }
 

@@ -94,6 +94,7 @@ fn check_files(files: Files, is_quiet: Bool) -> u8 {
 
 fn main() -> u8 {
   // The exit code is that of checking the files that were named.
+  claim cli.read<Options> called
   claim after cli.read<Options>(_, _, _, _, _) returned options {
     any check_files(files, _) returned code { files == options.files and code == result }
   }

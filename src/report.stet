@@ -61,6 +61,8 @@ fn original_text(entry: Entry) -> Str {
 }
 
 fn parse_original(entry: Entry) -> Original {
+  claim fails
+    == (compare.parse_message failed _ or Original.new failed _ or Original.of_plural failed _)
   claim if succeeds {
     result.is_plural == (entry.plural is not none)
       and formats.parse(entry.plural else entry.singular) returns format
