@@ -15,6 +15,7 @@
 - A translation shows only its first error. If the original is at fault, the translation fails too, since it can't be checked.
 - Types are C's own, so `%d` and `%u` differ, as do `%ld` and `%lld`. `%d` and `%i` are the same, as are `%u` and `%x`.
 - Three things show which placeholder is which, after its type: her own numbers, unless one of them is wrong; its letter; and its whole spelling. A letter or a spelling counts only if she has kept the original's for all that it would tell apart. Order never counts.
+- A translation with more placeholders of some type than the original has for it gets just its error. It's told of a choice once that's mended.
 - A swap that the letter or the spelling shows, such as `%x %u` for `%u %x`, fails unless she has numbered it that way.
 - A `*` has to stay with the same value, and as a width or a precision, as in the original.
 - Each form of a plural is compared with `msgid_plural`, which `msgid` mustn't contradict. A form may leave out the last argument, with a warning. An empty form beside filled ones is checked like any other.
