@@ -319,6 +319,7 @@ fn match_by_number(original: [Placeholder], translation: [Placeholder]) -> (List
       }
     }
 
+    // A source is only passed over for a number that she wrote.
     invariant every done in original[..index] {
       rest.sources.has(done) or is_taken(original, translation, done)
     }
