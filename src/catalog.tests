@@ -50,6 +50,17 @@ test "only a flag for something else excuses an entry" {
   expect only_entry("#, no-c-format\n#~ msgid \"old\"\n#~ msgstr \"alt\"" + pair).is_printf()
 }
 
+test "a C format is checked however gettext lets its flags be written" {
+  comments = each(
+    "#, fuzzy c-format",
+    "#, range: 0..9 c-format",
+    "#, sh-format\n#! c-format",
+    "#, sh-format, c-\\\nformat",
+    "#, impossible-python-format",
+  )
+  expect only_entry(comments + "\nmsgid \"%d\"\nmsgstr \"%s\"").is_printf()
+}
+
 fn mistake_in(text: Str) -> Text {
   _ = parse(text) catch e { return "{e.line}: {e.message}" }
   "none"
