@@ -61,6 +61,42 @@ test "a C format is checked however gettext lets its flags be written" {
   expect only_entry(comments + "\nmsgid \"%d\"\nmsgstr \"%s\"").is_printf()
 }
 
+type Says = nothing | is_c | is_not_c
+
+table Flag     | text: Str                  | says: Says {
+  fuzzy        | "fuzzy"                    | :nothing
+  range        | "range: 0..9"              | :nothing
+  no_wrap      | "no-wrap"                  | :nothing
+  no_python    | "no-python-format"         | :nothing
+  never_python | "impossible-python-format" | :nothing
+  c            | "c-format"                 | :is_c
+  maybe_c      | "possible-c-format"        | :is_c
+  no_c         | "no-c-format"              | :is_not_c
+  never_c      | "impossible-c-format"      | :is_not_c
+  python       | "python-format"            | :is_not_c
+  maybe_python | "possible-python-format"   | :is_not_c
+}
+
+// All that gettext takes between two flags.
+table Gap   | text: Str {
+  comma     | ","
+  usual     | ", "
+  space     | " "
+  blanks    | "\t\x0b\x0c\r"
+  joined    | " \\\n"
+  new_line  | "\r\n#,"
+  old_style | "\n#!"
+}
+
+test "an entry is skipped only if its flags say that it isn't C, and none says that it is" (
+  written: List<(Gap, Flag)>,
+) {
+  comments = "#," + written.map(((gap, flag)) => "{gap.text}{flag.text}").join("")
+  entry = only_entry(comments + "\nmsgid \"%d\"\nmsgstr \"%s\"")
+  said = written.map(((_, flag)) => flag.says)
+  expect entry.is_printf() == (said.has(:is_c) or not said.has(:is_not_c))
+}
+
 fn mistake_in(text: Str) -> Text {
   _ = parse(text) catch e { return "{e.line}: {e.message}" }
   "none"
