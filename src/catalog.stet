@@ -22,9 +22,14 @@ pub fn Entry.is_printf(self) -> Bool {
   claim result or (not @flags.has("c-format") and any flag in @flags { flag.ends_with("-format") })
 
   if @flags.has("c-format") or @flags.has("possible-c-format") { return true }
-  if @flags.has("no-c-format") { return false }
+  if @flags.has("no-c-format") or @flags.has("impossible-c-format") { return false }
 
-  not @flags.any(flag => flag.ends_with("-format") and not flag.starts_with("no-"))
+  // A flag such as no-python-format only says what the entry isn't.
+  not @flags.any(flag => {
+    flag.ends_with("-format")
+      and not flag.starts_with("no-")
+      and not flag.starts_with("impossible-")
+  })
 }
 
 // Each letter after a backslash stands for the byte at the same place in `escaped_bytes`.
@@ -33,6 +38,7 @@ const escaped_bytes = "\n\t\r\x07\x08\x0c\x0b\\\""
 
 const word_characters = ascii_set("abcdefghijklmnopqrstuvwxyz_[]0123456789")
 const hex_digits = ascii_set("0123456789abcdefABCDEF")
+const flag_gaps = ascii_set(", \t\r\x0b\x0c")
 const string_stops = ascii_set("\"\\\n")
 
 fn read_octal(edit input: Scanner) -> Str {
@@ -79,16 +85,29 @@ fn read_string(edit input: Scanner) -> Text {
   bytes.into_text() else fail input.error_at(start, "this string's escapes aren't UTF-8")
 }
 
+// Consumes what follows a #. As in gettext, a backslash at the end of a line joins the next to it.
+fn read_comment(edit input: Scanner) -> Text {
+  var comment = ""
+  loop {
+    line = input.eat_until('\n')
+    start = line.strip_suffix("\\") else return comment + line
+    comment.add(start)
+    _ = input.eat("\n")
+  }
+}
+
 // Consumes the comments before an entry, and returns its flags.
 fn read_flags(edit input: Scanner) -> List<Text> {
   var flags = List<Text>()
   while input.eat_token("#") {
-    comment = input.eat_until('\n')
+    comment = read_comment(edit input)
 
     // The flags so far belonged to an obsolete entry, and mustn't excuse the next one.
     if comment.starts_with("~") { flags.clear() }
-    if comment.strip_prefix(",") is some(list) {
-      for flag in list.split(',') { flags.push(flag.trim()) }
+    if (comment.strip_prefix(",") else comment.strip_prefix("!")) is some(list) {
+      for flag in list.split_in(flag_gaps) {
+        if not flag.is_empty() { flags.push(flag) }
+      }
     }
   }
 
