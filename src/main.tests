@@ -329,3 +329,9 @@ test "a repair that's pasted back passes, whatever it had to escape" with scenar
       == CommandResult { stdout: "de.po: 1 passed, 0 failed\n" }
   })
 }
+
+test "a plural with an empty singular isn't taken for the header" with scenarios {
+  with_tool(() => {
+    expect run_on(`msgid "" msgid_plural "%d files" msgstr[0] "%s Dateien"`).exit_code == 1
+  })
+}
