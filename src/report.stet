@@ -19,9 +19,10 @@ pub type Report {
   not_printf: Int = 0,
 }
 
-// The header, an untranslated entry and another language's format are all that's excused.
+// The header, an untranslated entry and another language's format are all that's excused. The
+// header is the one entry that has no original text at all.
 spec fn forms_to_check(entry: Entry) -> [Translation] {
-  is_header = entry.singular == "" and entry.context is none
+  is_header = entry.singular == "" and entry.plural is none and entry.context is none
   is_untranslated = every form in entry.translations { form.text == "" }
   if is_header or is_untranslated or not entry.is_printf() { [] } else { entry.translations }
 }
