@@ -12,7 +12,9 @@ pub data Entry {
   translations: List<Translation>,
 }
 
-pub fn Entry.is_header(self) -> Bool { @singular.is_empty() and @context is none }
+pub fn Entry.is_header(self) -> Bool {
+  @singular.is_empty() and @plural is none and @context is none
+}
 
 pub fn Entry.is_translated(self) -> Bool { @translations.any(form => not form.text.is_empty()) }
 
