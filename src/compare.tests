@@ -54,6 +54,12 @@ test "a lone percent sign is caught" {
   expect fault_of("Failed: %m", "Fehler") == :error_texts(0, 1)
 }
 
+test "a lone percent sign before an m doesn't pass for the error text" {
+  expect fault_of("Disk 100%% full: %m", "Platte 100% mit Daten voll") == :stray_percent("% m")
+  expect fault_of("50%% more", "50% mehr") == :stray_percent("% m")
+  expect fault_of("% m", "% m") is none
+}
+
 test "an original has to say what the program passes" {
   expect original_of("%2$s") fails :left_out(1)
   expect original_of("%1$s %1$d") fails :two_types(_, :string)
