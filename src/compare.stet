@@ -55,8 +55,10 @@ spec fn has_binding(original: Original, found: Placeholder) -> Bool {
   any source in original.message.format.placeholders { source.binding() == found.binding() }
 }
 
+// Whether anything that printf replaces has the space flag, even if it reads no argument.
 spec fn has_space_flag(message: Message) -> Bool {
-  any placeholder in message.format.placeholders { placeholder.flags.has(' ') }
+  (any placeholder in message.format.placeholders { placeholder.flags.has(' ') })
+    or any written in message.format.error_texts { written.has(' ') }
 }
 
 // All that the comparison asks of a translation.
@@ -68,7 +70,7 @@ pub spec fn is_safe(original: Original, translation: Message) -> Bool {
     })
     and (every found in translation.format.placeholders { has_binding(original, found) })
     and (has_space_flag(original.message) or not has_space_flag(translation))
-    and translation.format.error_texts == original.message.format.error_texts
+    and translation.format.error_texts.size == original.message.format.error_texts.size
 }
 
 // Whether the translation really has this fault.
@@ -77,7 +79,8 @@ spec fn has_fault(original: Original, translation: Message, fault: Fault) -> Boo
   match fault {
     :mixed_numbering => is_mixed(translation)
     :stray_percent(written) => not has_space_flag(original.message)
-      and any found in placeholders { found.written == written and found.flags.has(' ') }
+      and ((any found in placeholders { found.written == written and found.flags.has(' ') })
+        or (translation.format.error_texts.has(written) and written.has(' ')))
     :extra_argument(read, passed) =>
       translation.reads.has(read) and read.argument > passed and passed == original.message.count
     :wrong_type(read, passed) => translation.reads.has(read)
@@ -91,8 +94,8 @@ spec fn has_fault(original: Original, translation: Message, fault: Fault) -> Boo
       found.written == written and not has_binding(original, found)
     }
     :error_texts(translated, wanted) => translated != wanted
-      and translated == translation.format.error_texts
-      and wanted == original.message.format.error_texts
+      and translated == translation.format.error_texts.size
+      and wanted == original.message.format.error_texts.size
     :unreadable(_) | :two_types(_, _) | :swapped(_, _) => false
   }
 }
@@ -255,7 +258,8 @@ pub fn Original.fault(self, translation: Message) -> Fault? {
   if first_left_out(translation, @required()) is some(argument) { return :left_out(argument) }
   if @star_fault(translation) is some(fault) { return fault }
 
-  (translated, original) = (translation.format.error_texts, @message.format.error_texts)
+  translated = translation.format.error_texts.size
+  original = @message.format.error_texts.size
   if translated != original { :error_texts(translated, original) } else { none }
 }
 

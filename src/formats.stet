@@ -31,8 +31,8 @@ pub data Placeholder {
 
 pub data Format {
   placeholders: List<Placeholder>,
-  after: Text,       // the wording after the last placeholder
-  error_texts: Int,  // how many times %m appears
+  after: Text,              // the wording after the last placeholder
+  error_texts: List<Text>,  // each %m, as it's written
 }
 
 pub type Mistake = unfinished | unknown | writes_memory | number_out_of_range
@@ -230,7 +230,7 @@ pub fn parse(text: Str) -> Format {
   claim if succeeds { takes_in_turn(result.placeholders) }
 
   var parser = Parser { input: scan.new(text) }
-  var placeholders = List<Placeholder>(), wording = "", error_texts = 0
+  var placeholders = List<Placeholder>(), wording = "", error_texts = List<Text>()
   loop {
     invariant every done in placeholders {
       done.value.is_numbered or done.value.argument <= parser.unnumbered
@@ -253,8 +253,9 @@ pub fn parse(text: Str) -> Format {
       placeholders.push(placeholder)
       wording.clear()
     } else {
-      wording.add(parser.input.text_since(start))
-      error_texts += 1
+      written = parser.input.text_since(start)
+      wording.add(written)
+      error_texts.push(written)
     }
   }
 }

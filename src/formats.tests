@@ -6,7 +6,7 @@ test "placeholders are found among the wording" {
   format = parse("Größe: %-8.2f, 100%% in »%s« (%m)")
   expect format.placeholders.map(found => found.before) == ["Größe: ", ", 100%% in »"]
   expect format.placeholders.map(found => found.written) == ["%-8.2f", "%s"]
-  expect format.after == "« (%m)" and format.error_texts == 1
+  expect format.after == "« (%m)" and format.error_texts == ["%m"]
 }
 
 test "arguments are taken in order, stars first" {
@@ -113,7 +113,8 @@ test "the scan finds every read that was written, and no other" (parts: List<Par
   }
 
   format = parse(text)
-  expect format.error_texts == parts.count(part => part.wording == :error)
+  expect format.error_texts
+    == List<Text>.filled(parts.count(part => part.wording == :error), "%-9m")
   expect format.reads() == List.filled_by(uses.size, index => {
     (number, kind) = uses[index]
     argument = number else (1 + uses[..index].count(earlier => earlier.0 is none))
