@@ -181,15 +181,25 @@ fn Original.required(self) -> Size {
   if @is_plural and @passed.size > 0 { @passed.size - 1 } else { @passed.size }
 }
 
+// Returns the first placeholder or %m that has the space flag, as it's written.
+fn first_spaced(message: Message) -> Text? {
+  claim (result is not none) == has_space_flag(message)
+
+  if message.format.placeholders.first_where(found => found.flags.has(' ')) is some(spaced) {
+    return spaced.written
+  }
+
+  try message.format.error_texts.first_where(written => written.has(' '))
+}
+
 // In "50% der Dateien", printf finds the placeholder `% d`. If the original has no use for the
 // space flag, it's taken for a percent sign, even where its type happens to fit.
 fn Original.stray_percent(self, translation: Message) -> Fault? {
   claim if result is some(fault) { has_fault(self, translation, fault) }
 
-  if @message.format.placeholders.any(source => source.flags.has(' ')) { return none }
+  if first_spaced(@message) is not none { return none }
 
-  stray = try translation.format.placeholders.first_where(found => found.flags.has(' '))
-  :stray_percent(stray.written)
+  :stray_percent(try first_spaced(translation))
 }
 
 fn Original.type_fault(self, translation: Message) -> Fault? {
