@@ -74,6 +74,13 @@ test "a wrong answer from C is refused" {
   expect Message.parse("%Ld") fails :types_differ(1, :int, :long)
 }
 
+test "a later use of an argument doesn't hide one that the C library takes for another type" {
+  // Some versions of glibc take %Ld for a long long, as the scan does.
+  if Glibc.parse_printf_format("%Ld", 1).types == [:int] {
+    expect Message.parse("%1$Ld %1$lld") fails :types_differ(1, :int, :long)
+  }
+}
+
 table Fragment | text: Str {
   percent      | "%"
   int          | "%d"
