@@ -81,6 +81,24 @@ test "a later use of an argument doesn't hide one that the C library takes for a
   }
 }
 
+fn is_accepted(text: Str) -> Bool {
+  _ = Message.parse(text) catch _ { return false }
+  true
+}
+
+test "two uses of an argument are accepted just when each is accepted alone" {
+  conversions = ["", "hh", "h", "l", "ll", "L", "q", "j", "z", "Z", "t"].flat_map(length => {
+    ["d", "x", "f", "c", "C", "s", "S", "p"].map(letter => "%1${length}{letter}")
+  })
+
+  for first in conversions {
+    for second in conversions {
+      expect (first, second, is_accepted(first + second))
+        == (first, second, is_accepted(first) and is_accepted(second))
+    }
+  }
+}
+
 table Fragment | text: Str {
   percent      | "%"
   int          | "%d"
