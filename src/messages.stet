@@ -1,5 +1,5 @@
 // A message whose arguments the C library and the checker's own scan agree on.
-import ./formats { Format, Malformed, Read }
+import ./formats { Conversion, Format, Malformed, Read }
 import ./glibc { Answer, CType, Glibc }
 import ./kinds { Kind }
 
@@ -98,6 +98,33 @@ fn confirm(text: Str, take format: Format, answer: Answer) -> Message {
   Message { text, format, reads, count }
 }
 
+// The C library's answer for a whole message hides all but the last use of an argument. So if one
+// is used twice, this asks about each conversion by itself.
+fn confirm_hidden_uses(message: Message) {
+  claim if fails {
+    any placeholder in message.format.placeholders {
+      any Glibc.parse_printf_format(_, _) returned answer {
+        answer.types.first() != reported_as(placeholder.value.kind, placeholder.conversion.letter)
+      }
+    }
+  }
+
+  if Set.of(message.reads.map(read => read.argument)).size == message.reads.size { return }
+
+  var asked = Set<Text>()
+  for placeholder in message.format.placeholders {
+    Conversion { expanded, letter, .. } = placeholder.conversion
+    if asked.has(expanded) { continue }
+    asked.add(expanded)
+
+    reported = Glibc.parse_printf_format("%{expanded}", 1).types.first() else CType.unused
+    expected = reported_as(placeholder.value.kind, letter)
+    if reported != expected {
+      fail Unreadable.types_differ(placeholder.value.argument, reported, expected)
+    }
+  }
+}
+
 // Returns the text as gettext would hand it to printf. It isn't rebuilt from the scan, so that the
 // C library still sees anything that the scan missed.
 fn expand_macros(text: Str, format: Format) -> Text {
@@ -126,7 +153,10 @@ pub fn Message.parse(text: Str) -> Message {
 
   // A text that the scan accepts is refused only if the C library doesn't agree.
   claim if fails and not text.has(0) and formats.parse(text) returns format {
-    any Glibc.parse_printf_format(_, _) returned answer { not agrees(format, answer) }
+    confirm_hidden_uses failed _
+      or any Glibc.parse_printf_format(asked, _) returned answer {
+        asked == expand_macros(text, format) and not agrees(format, answer)
+      }
   }
 
   // C would see only what comes before a zero byte.
@@ -134,5 +164,7 @@ pub fn Message.parse(text: Str) -> Message {
 
   format = formats.parse(text) catch malformed { fail Unreadable.malformed(malformed) }
   answer = Glibc.parse_printf_format(expand_macros(text, format), max_arguments)
-  confirm(text, format, answer)
+  message = confirm(text, format, answer)
+  confirm_hidden_uses(message)
+  message
 }
