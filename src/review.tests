@@ -53,6 +53,10 @@ test "reading more of a string than the original does gets a warning" {
   expect review_of("%.2f", "%f") == clean
 }
 
+test "a star elsewhere in the original doesn't excuse reading a whole string" {
+  expect review_of("%1$.*2$s %1$.4s", "%1$.*2$s %1$s").warnings == [:reads_further("%1$s", 4)]
+}
+
 test "a placeholder too many fails, and the choice waits until it's mended" {
   expect review_of("%s to %s", "%s nach %s: %s") == Review {
     fault: :extra_argument(formats.Read { argument: 3, kind: :string, is_numbered: false }, 2),
