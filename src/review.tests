@@ -57,6 +57,32 @@ test "a star elsewhere in the original doesn't excuse reading a whole string" {
   expect review_of("%1$.*2$s %1$.4s", "%1$.*2$s %1$s").warnings == [:reads_further("%1$s", 4)]
 }
 
+table Limit | spelling: Str | bytes_read: [Int; 2] {
+  whole     | ""            | [99, 99]
+  short     | ".2"          | [2, 2]
+  long      | ".4"          | [4, 4]
+  passed    | ".*2$"        | [0, 9]
+}
+
+// `bytes_read` is of a 99-byte string, when the program passes 0 for the star, and when it
+// passes 9.
+test "a translation that passes is warned just when it can read more than the original" {
+  sources = [each(Limit.all), each(Limit.all)]
+  written = [each(Limit.all), each(Limit.all)]
+  outcome = review_of(
+    sources.map(limit => "%1${limit.spelling}s").join(" "),
+    written.map(limit => "%1${limit.spelling}s").join(" "),
+  )
+
+  if outcome.fault is not none { return }
+
+  reads_more = [0, 1].any(call => {
+    written.any(limit => sources.all(source => limit.bytes_read[call] > source.bytes_read[call]))
+  })
+
+  expect outcome.warnings.any(warning => warning is :reads_further(_, _)) == reads_more
+}
+
 test "a placeholder too many fails, and the choice waits until it's mended" {
   expect review_of("%s to %s", "%s nach %s: %s") == Review {
     fault: :extra_argument(formats.Read { argument: 3, kind: :string, is_numbered: false }, 2),
