@@ -50,10 +50,17 @@ fn ambiguity(translation: Message, group: Match) -> Warning {
   )
 }
 
-// Returns how much of a string the placeholder may read, or none if it's not a string.
+// Returns how much of a string the placeholder may read, or none if it's not a string. It's none
+// for a star too, which the comparison has already tied to the original's, and which may be as low
+// as 0.
 fn reach(placeholder: Placeholder) -> Int? {
   if placeholder.value.kind is not :string | :wide_string { return none }
-  if placeholder.precision is :fixed(_, limit) { limit } else { Int.max_value() }
+
+  match placeholder.precision {
+    :absent => Int.max_value()
+    :fixed(_, limit) => limit
+    :star(_) => none
+  }
 }
 
 // The original's precision, as in %.4s, may be all that stops printf at the end of a buffer.
