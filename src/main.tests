@@ -335,3 +335,19 @@ test "a plural with an empty singular isn't taken for the header" with scenarios
     expect run_on(`msgid "" msgid_plural "%d files" msgstr[0] "%s Dateien"`).exit_code == 1
   })
 }
+
+test "a repair that reads past the original's limit comes with its warning" with scenarios {
+  stdout = """
+    de.po:2: error: it reads argument 1 as a string, but the program passes an int
+    de.po:2: warning: in the repair, "%2$s" reads past the original's limit of 4, which is safe only if the program's string has an end marker
+      original:    "%d: %.4s"
+      translation: "%s: %d"
+      repair:      "%2$s: %1$d"
+
+    de.po: 0 passed, 1 failed
+
+    """
+  with_tool(() => {
+    expect run_on(pair("%d: %.4s", "%s: %d")) == CommandResult { exit_code: 1, stdout }
+  })
+}
