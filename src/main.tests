@@ -351,3 +351,25 @@ test "a repair that reads past the original's limit comes with its warning" with
     expect run_on(pair("%d: %.4s", "%s: %d")) == CommandResult { exit_code: 1, stdout }
   })
 }
+
+// Returns the text of each warning in the report that begins with `prefix`.
+fn warnings_in(report: Str, prefix: Str) -> List<Text> {
+  report.lines().filter_map(line => Text(try line.cut_text("warning: {prefix}").1))
+}
+
+test "pasting a repair brings no warning that wasn't shown with it" with scenarios {
+  keywords = each(("", "msgstr"), (`"a" msgid_plural`, "msgstr[0]"))
+  source = "msgid {keywords.0} \"%x %.4s %d\" {keywords.1} "
+  translation = each("%.2s", "%.4s", "%.9s", "%s") + each(" %x %d", " %x")
+  with_tool(() => {
+    report = run_on("{source}\"{translation}\"").stdout
+    repair = report.lines().filter_map(line => line.strip_prefix("  repair:")).first() else {
+      expect keywords.0 == "" and not translation.contains("%d")
+      return
+    }
+
+    pasted = run_on(source + repair)
+    expect pasted.exit_code == 0
+    expect warnings_in(report, "in the repair, ") == warnings_in(pasted.stdout, "")
+  })
+}
