@@ -125,14 +125,20 @@ fn Report.check_messages(
     @add_heading(translation, "warning", explain.describe_warning(warning))
   }
 
+  // She may hand a repair in without checking again, so it comes with its own warnings.
+  suggested = if outcome.fault is none { none } else { repairs.suggest(original, translated) }
+  if suggested is some(repair) {
+    for warning in review.review(original, repair).warnings {
+      @add_heading(translation, "warning", "in the repair, {explain.describe_warning(warning)}")
+    }
+  }
+
   @add_pair(entry, translation)
   if outcome.has_ambiguity() {
     @add_detail("arguments", quote(original.message.format.with_numbers()))
   }
 
-  if outcome.fault is not none and repairs.suggest(original, translated) is some(repair) {
-    @add_detail("repair", quote(repair.text))
-  }
+  if suggested is some(repair) { @add_detail("repair", quote(repair.text)) }
 
   @findings.add("\n")
 }
