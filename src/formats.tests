@@ -58,7 +58,6 @@ test "numbers go on and come off, and nothing else changes" {
   expect parse(numbered).without_numbers() == plain
 }
 
-expect parse("%<PRIuFAST32>") fails Malformed { mistake: :unknown, .. }
 expect parse("%<PRI") fails Malformed { written: "%<PRI", mistake: :unfinished }
 
 table Wording | text: Str {

@@ -15,6 +15,8 @@ test "her flags, widths and percent signs stay as they are" {
 
 expect repair_of("%<PRIu64> in %s", "%s: %9<PRIu64>") == "%2$s: %1$9<PRIu64>"
 
+expect repair_of("DWARF %6<PRIuFAST16> in %s", "%s: %6<PRIuFAST16>") == "%2$s: %1$6<PRIuFAST16>"
+
 test "a star goes with its value" {
   expect repair_of("%d: %*.*s", "%*.*s: %d") == "%4$*2$.*3$s: %1$d"
   expect repair_of("%d: %.*s", "%3$.*s: %1$d") == "%3$.*2$s: %1$d"
