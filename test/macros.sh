@@ -1,0 +1,25 @@
+#!/bin/sh
+# Tries every PRI macro in the system's inttypes.h. The checker has to name the type that each one
+# reads, and the C compiler has to accept that type for it.
+set -eu
+
+echo '#include <inttypes.h>' | "${CC:-cc}" -dM -E - | awk '$2 ~ /^PRI[diouxX]/ { print $2 }' > macros
+awk '{ print "msgid \"%p\"\nmsgstr \"%<" $1 ">\"" }' macros > all.po
+"$PROGRAM" all.po > report || [ $? = 1 ]
+
+awk '
+  BEGIN { print "#include <inttypes.h>\n#include <stdio.h>\nvoid try_all(void) {" }
+  / error: / { type = "" }
+  sub(/.* it reads argument 1 as an? /, "") && sub(/, but .*/, "") { type = $0 }
+  /^  translation:/ && type != "" {
+    gsub(/["%<>]/, "", $2)
+    print "  printf(\"%\" " $2 ", (" type ") 1);"
+  }
+  END { print "}" }
+' report > macros.c
+
+# Six letters with fourteen sizes.
+tried=$(grep -c 'printf(' macros.c)
+[ "$tried" = 84 ] || { echo "expected 84 macros, but got $tried"; exit 1; }
+
+"${CC:-cc}" -fsyntax-only -Werror=format -Wformat-signedness macros.c
