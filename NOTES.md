@@ -23,4 +23,4 @@
 - `%n` never passes, and `%m` has to appear as often as in the original.
 - A placeholder with the space flag, as in `50% der`, fails as a stray percent sign unless the original uses that flag.
 - `%Ld` and `%qd` fail where glibc reports them as an int, as 2.36 does. Once they're numbered, its printf cuts them down to one.
-- Macros such as `%<PRIu64>` are understood, apart from the FAST sizes, which fail as unknown.
+- Macros such as `%<PRIu64>` are understood.

@@ -27,6 +27,14 @@ pub table Kind       | description: Str {
   uint32             | "a uint32_t"
   int64              | "an int64_t"
   uint64             | "a uint64_t"
+  int_fast8          | "an int_fast8_t"
+  uint_fast8         | "a uint_fast8_t"
+  int_fast16         | "an int_fast16_t"
+  uint_fast16        | "a uint_fast16_t"
+  int_fast32         | "an int_fast32_t"
+  uint_fast32        | "a uint_fast32_t"
+  int_fast64         | "an int_fast64_t"
+  uint_fast64        | "a uint_fast64_t"
   intptr             | "an intptr_t"
   uintptr            | "a uintptr_t"
   double             | "a double"
@@ -52,6 +60,10 @@ table integers(length: Str) -> (Kind, Kind)? {
   "16" or "LEAST16"  => (:int16, :uint16)
   "32" or "LEAST32"  => (:int32, :uint32)
   "64" or "LEAST64"  => (:int64, :uint64)
+  "FAST8"            => (:int_fast8, :uint_fast8)
+  "FAST16"           => (:int_fast16, :uint_fast16)
+  "FAST32"           => (:int_fast32, :uint_fast32)
+  "FAST64"           => (:int_fast64, :uint_fast64)
   "PTR"              => (:intptr, :uintptr)
   else               => none
 }
@@ -77,5 +89,7 @@ pub table macro_length(size: Str) -> Str? {
   "8" or "16" or "32"                 => ""
   "LEAST8" or "LEAST16" or "LEAST32"  => ""
   "64" or "LEAST64" or "MAX" or "PTR" => "l"
+  "FAST8"                             => ""
+  "FAST16" or "FAST32" or "FAST64"    => "l"
   else                                => none
 }

@@ -44,6 +44,9 @@ table reported_as(kind: Kind, letter: Char) -> CType {
   :int8 or :int16 or :int32                    | _   => :int
   :uint8 or :uint16 or :uint32                 | _   => :int
   :int64 or :uint64 or :intptr or :uintptr     | _   => :long
+  :int_fast8 or :uint_fast8                    | _   => :int
+  :int_fast16 or :int_fast32 or :int_fast64    | _   => :long
+  :uint_fast16 or :uint_fast32 or :uint_fast64 | _   => :long
   :double                                      | _   => :double
   :long_double                                 | _   => :long_double
   :wide_character                              | 'C' => :wide_char

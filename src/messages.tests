@@ -41,7 +41,10 @@ test "the C library and the scan agree on every conversion" {
 }
 
 test "the C library and the scan agree on every macro" {
-  size = each("8", "16", "32", "64", "LEAST8", "LEAST16", "LEAST32", "LEAST64", "MAX", "PTR")
+  size = each(
+    ["", "LEAST", "FAST"].flat_map(sort => [8, 16, 32, 64].map(bits => "{sort}{bits}"))
+      + ["MAX", "PTR"]
+  )
   expect Message.parse("%5<PRI{each("d", "u")}{size}> %%<PRIu64> %s").count == 2
 }
 
