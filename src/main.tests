@@ -373,3 +373,12 @@ test "pasting a repair brings no warning that wasn't shown with it" with scenari
     expect warnings_in(report, "in the repair, ") == warnings_in(pasted.stdout, "")
   })
 }
+
+test "a macro that gettext won't expand doesn't pass" with scenarios {
+  contents = each(
+    pair("%jd in %s", "%<PRIdMAX> in %s"),
+    "#, c-format\n" + pair("%<PRIu64>: %u in %s", "%<PRIu64>: %b in %s"),
+    "#, c-format\n" + pair("%<PRIu64> in %s", "%1$<PRIu64>, %1$<PRIuLEAST64> in %2$s"),
+  )
+  with_tool(() => { expect run_on(contents).exit_code == 1 })
+}
