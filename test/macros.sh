@@ -14,6 +14,9 @@ awk '
   /^  translation:/ && type != "" {
     gsub(/["%<>]/, "", $2)
     print "  printf(\"%\" " $2 ", (" type ") 1);"
+
+    # The sign is checked here, since -Wformat-signedness faults a uint8_t for becoming an int.
+    print "  _Static_assert(((" type ") -1 < 0) == " ($2 ~ /^PRI[di]/) ", \"" $2 "\");"
   }
   END { print "}" }
 ' report > macros.c
@@ -22,4 +25,4 @@ awk '
 tried=$(grep -c 'printf(' macros.c)
 [ "$tried" = 84 ] || { echo "expected 84 macros, but got $tried"; exit 1; }
 
-"${CC:-cc}" -fsyntax-only -Werror=format -Wformat-signedness macros.c
+"${CC:-cc}" -fsyntax-only -Werror=format macros.c
