@@ -5,7 +5,8 @@ import scan { Scanner }
 pub data Translation { keyword: Text, line: Int, text: Text }
 
 pub data Entry {
-  flags: List<Text>,  // from the `#,` comments, such as c-format
+  flags: List<Text>,     // from the `#,` comments, such as c-format
+  expands_macros: Bool,  // whether msgfmt would replace a macro such as <PRIu64> in it
   context: Text?,
   singular: Text,
   plural: Text?,
@@ -18,13 +19,16 @@ pub fn Entry.is_header(self) -> Bool {
 
 pub fn Entry.is_translated(self) -> Bool { @translations.any(form => not form.text.is_empty()) }
 
+const c_flags: List<Text> = ["c-format", "possible-c-format"]
+const not_c_flags: List<Text> = ["no-c-format", "impossible-c-format"]
+
 // An entry with no flag counts as a printf format, since a program may well print it as one.
 pub fn Entry.is_printf(self) -> Bool {
   // Only a flag about its format excuses it, and none does if it's also flagged as C's.
   claim result or (not @flags.has("c-format") and any flag in @flags { flag.ends_with("-format") })
 
-  if @flags.has("c-format") or @flags.has("possible-c-format") { return true }
-  if @flags.has("no-c-format") or @flags.has("impossible-c-format") { return false }
+  if @flags.any(flag => c_flags.has(flag)) { return true }
+  if @flags.any(flag => not_c_flags.has(flag)) { return false }
 
   // A flag such as no-python-format only says what the entry isn't.
   not @flags.any(flag => {
@@ -98,22 +102,29 @@ fn read_comment(edit input: Scanner) -> Text {
   }
 }
 
-// Consumes the comments before an entry, and returns its flags.
-fn read_flags(edit input: Scanner) -> List<Text> {
-  var flags = List<Text>()
+// Consumes the comments before an entry, and returns the flags on each line that has them.
+fn read_flags(edit input: Scanner) -> List<List<Text>> {
+  var flags = List<List<Text>>()
   while input.eat_token("#") {
     comment = read_comment(edit input)
 
     // The flags so far belonged to an obsolete entry, and mustn't excuse the next one.
     if comment.starts_with("~") { flags.clear() }
     if (comment.strip_prefix(",") else comment.strip_prefix("!")) is some(list) {
-      for flag in list.split_in(flag_gaps) {
-        if not flag.is_empty() { flags.push(flag) }
-      }
+      flags.push(
+        list.split_in(flag_gaps).filter(flag => not flag.is_empty()).map(flag => Text(flag))
+      )
     }
   }
 
   flags
+}
+
+// msgfmt heeds only the last line of flags, and on that, the last word about C.
+fn expands_macros(flags: [List<Text>]) -> Bool {
+  line = flags.last() else return false
+  word = line.last_where(flag => c_flags.has(flag) or not_c_flags.has(flag)) else return false
+  c_flags.has(word)
 }
 
 fn read_field(edit input: Scanner, keyword: Str) -> Text? {
@@ -126,7 +137,7 @@ fn read_translation(edit input: Scanner, lines: scan.LineIndex, keyword: Str) ->
   Translation { keyword, line, text: try read_field(edit input, keyword) }
 }
 
-fn read_entry(edit input: Scanner, lines: scan.LineIndex, take flags: List<Text>) -> Entry {
+fn read_entry(edit input: Scanner, lines: scan.LineIndex, flags: [List<Text>]) -> Entry {
   context = read_field(edit input, "msgctxt")
   singular = read_field(edit input, "msgid") else fail input.error("expected msgid")
   plural = read_field(edit input, "msgid_plural")
@@ -140,7 +151,14 @@ fn read_entry(edit input: Scanner, lines: scan.LineIndex, take flags: List<Text>
     translations.push(next)
   }
 
-  Entry { flags, context, singular, plural, translations }
+  Entry {
+    flags: flags.flat_map(line => line),
+    expands_macros: expands_macros(flags),
+    context,
+    singular,
+    plural,
+    translations,
+  }
 }
 
 pub fn parse(file: Str) -> List<Entry> {

@@ -24,6 +24,7 @@ test "a catalog is read, with either line ending and a byte-order mark" {
   expect entries.map(entry => entry.is_header()) == [true, false]
   expect entries[1] == Entry {
     flags: ["fuzzy", "c-format"],
+    expands_macros: true,
     context: "status",
     singular: "%d file",
     plural: "%d files",

@@ -14,6 +14,8 @@ pub type Fault =
   | wrong_stars(written: Text)
   | swapped(written: Text, argument: Int)
   | error_texts(translated: Int, original: Int)
+  | macro_without_flag(macro: Text)
+  | macro_with_binary(macro: Text, binary: Text)
 
 // An original message that says, with no gap or conflict, what the program passes.
 pub type Original {
@@ -97,6 +99,7 @@ spec fn has_fault(original: Original, translation: Message, fault: Fault) -> Boo
       and translated == translation.format.error_texts.size
       and wanted == original.message.format.error_texts.size
     :unreadable(_) | :two_types(_, _) | :swapped(_, _) => false
+    :macro_without_flag(_) | :macro_with_binary(_, _) => false
   }
 }
 

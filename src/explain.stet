@@ -59,6 +59,12 @@ pub fn describe_fault(fault: Fault) -> Text {
       "it has %m, the system's error text, {translated.with_noun("time")}, "
         + "and the original has it {original.with_noun("time")}"
     }
+    :macro_without_flag(macro) => {
+      "gettext won't expand {quote(macro)} unless the entry's last line of flags says c-format"
+    }
+    :macro_with_binary(macro, binary) => {
+      "gettext may not expand {quote(macro)} in a message that also has {quote(binary)}"
+    }
   }
 }
 

@@ -18,6 +18,8 @@ pub type Amount = absent | fixed(written: Text, value: Int) | star(Read)
 // The end of a placeholder. `expanded` is what printf gets, which differs only for a macro.
 pub data Conversion { written: Text, expanded: Text, letter: Char }
 
+pub fn Conversion.is_macro(self) -> Bool { @written != @expanded }
+
 pub data Placeholder {
   // The wording since the previous placeholder. It includes any %% and %m, which read no argument.
   before: Text,

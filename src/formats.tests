@@ -31,6 +31,8 @@ test "spellings of one type are the same kind" {
 test "different C types are different kinds" {
   all = "%hhd %hhu %hd %hu %d %u %ld %lu %lld %llu %jd %ju %zd %zu %td %tu "
     + "%<PRId8> %<PRIu8> %<PRIi16> %<PRIo16> %<PRId32> %<PRIx32> %<PRId64> %<PRIX64> "
+    + "%<PRIdLEAST8> %<PRIuLEAST8> %<PRIdLEAST16> %<PRIuLEAST16> "
+    + "%<PRIdLEAST32> %<PRIuLEAST32> %<PRIdLEAST64> %<PRIuLEAST64> "
     + "%<PRIdFAST8> %<PRIuFAST8> %<PRIdFAST16> %<PRIuFAST16> "
     + "%<PRIdFAST32> %<PRIuFAST32> %<PRIdFAST64> %<PRIuFAST64> "
     + "%<PRIdPTR> %<PRIuPTR> %f %Lf %c %lc %s %ls %p"

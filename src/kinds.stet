@@ -27,6 +27,14 @@ pub table Kind       | description: Str {
   uint32             | "a uint32_t"
   int64              | "an int64_t"
   uint64             | "a uint64_t"
+  int_least8         | "an int_least8_t"
+  uint_least8        | "a uint_least8_t"
+  int_least16        | "an int_least16_t"
+  uint_least16       | "a uint_least16_t"
+  int_least32        | "an int_least32_t"
+  uint_least32       | "a uint_least32_t"
+  int_least64        | "an int_least64_t"
+  uint_least64       | "a uint_least64_t"
   int_fast8          | "an int_fast8_t"
   uint_fast8         | "a uint_fast8_t"
   int_fast16         | "an int_fast16_t"
@@ -56,10 +64,14 @@ table integers(length: Str) -> (Kind, Kind)? {
   "j" or "MAX"       => (:intmax, :uintmax)
   "z" or "Z"         => (:ssize, :size)
   "t"                => (:ptrdiff, :unsigned_ptrdiff)
-  "8" or "LEAST8"    => (:int8, :uint8)
-  "16" or "LEAST16"  => (:int16, :uint16)
-  "32" or "LEAST32"  => (:int32, :uint32)
-  "64" or "LEAST64"  => (:int64, :uint64)
+  "8"                => (:int8, :uint8)
+  "16"               => (:int16, :uint16)
+  "32"               => (:int32, :uint32)
+  "64"               => (:int64, :uint64)
+  "LEAST8"           => (:int_least8, :uint_least8)
+  "LEAST16"          => (:int_least16, :uint_least16)
+  "LEAST32"          => (:int_least32, :uint_least32)
+  "LEAST64"          => (:int_least64, :uint_least64)
   "FAST8"            => (:int_fast8, :uint_fast8)
   "FAST16"           => (:int_fast16, :uint_fast16)
   "FAST32"           => (:int_fast32, :uint_fast32)

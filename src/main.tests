@@ -169,6 +169,9 @@ test "each fault is explained" with scenarios {
     expect error_for("%*s", "%d%s").starts_with(`"%d" doesn't use its arguments`)
     expect error_for("%u %x", "%x %u").starts_with(`"%x" gets argument 1, but the original`)
     expect error_for("%m", "a").starts_with("it has %m, the system's error text, 0 times")
+    expect error_for("%jd", "%<PRIdMAX>").starts_with(`gettext won't expand "%<PRIdMAX>" unless`)
+    expect run_on("#, c-format\n" + pair("%<PRIu8> %u", "%<PRIu8> %b")).stdout
+      .contains(`error: gettext may not expand "%<PRIu8>" in a message that also has "%b"`)
     expect error_for("%1$d %1$s", "a")
       == "in the original, it reads argument 1 as both an int and a string"
   })

@@ -34,26 +34,29 @@ pub type Unreadable =
 // What parse_printf_format should report for each kind on a 64-bit machine. It's coarser than the
 // scan. It even takes %ls for %s, so its answer alone would pass a translation that swaps those.
 table reported_as(kind: Kind, letter: Char) -> CType {
-  :signed_char or :unsigned_char or :character | _   => :char
-  :short or :unsigned_short                    | _   => :short
-  :int or :unsigned_int                        | _   => :int
-  :long or :unsigned_long                      | _   => :long
-  :long_long or :unsigned_long_long            | _   => :long
-  :intmax or :uintmax or :ssize or :size       | _   => :long
-  :ptrdiff or :unsigned_ptrdiff                | _   => :long
-  :int8 or :int16 or :int32                    | _   => :int
-  :uint8 or :uint16 or :uint32                 | _   => :int
-  :int64 or :uint64 or :intptr or :uintptr     | _   => :long
-  :int_fast8 or :uint_fast8                    | _   => :int
-  :int_fast16 or :int_fast32 or :int_fast64    | _   => :long
-  :uint_fast16 or :uint_fast32 or :uint_fast64 | _   => :long
-  :double                                      | _   => :double
-  :long_double                                 | _   => :long_double
-  :wide_character                              | 'C' => :wide_char
-  :wide_character                              | _   => :char
-  :wide_string                                 | 'S' => :wide_string
-  :string or :wide_string                      | _   => :string
-  :pointer                                     | _   => :pointer
+  :signed_char or :unsigned_char or :character   | _   => :char
+  :short or :unsigned_short                      | _   => :short
+  :int or :unsigned_int                          | _   => :int
+  :long or :unsigned_long                        | _   => :long
+  :long_long or :unsigned_long_long              | _   => :long
+  :intmax or :uintmax or :ssize or :size         | _   => :long
+  :ptrdiff or :unsigned_ptrdiff                  | _   => :long
+  :int8 or :int16 or :int32                      | _   => :int
+  :uint8 or :uint16 or :uint32                   | _   => :int
+  :int64 or :uint64 or :intptr or :uintptr       | _   => :long
+  :int_least8 or :int_least16 or :int_least32    | _   => :int
+  :uint_least8 or :uint_least16 or :uint_least32 | _   => :int
+  :int_least64 or :uint_least64                  | _   => :long
+  :int_fast8 or :uint_fast8                      | _   => :int
+  :int_fast16 or :int_fast32 or :int_fast64      | _   => :long
+  :uint_fast16 or :uint_fast32 or :uint_fast64   | _   => :long
+  :double                                        | _   => :double
+  :long_double                                   | _   => :long_double
+  :wide_character                                | 'C' => :wide_char
+  :wide_character                                | _   => :char
+  :wide_string                                   | 'S' => :wide_string
+  :string or :wide_string                        | _   => :string
+  :pointer                                       | _   => :pointer
 }
 
 // If an argument is read more than once, the C library reports its last use.
@@ -133,7 +136,7 @@ fn confirm_hidden_uses(message: Message) {
 fn expand_macros(text: Str, format: Format) -> Text {
   var expanded: Text = text
   for conversion in Set.of(format.placeholders.map(placeholder => placeholder.conversion)) {
-    if conversion.written != conversion.expanded {
+    if conversion.is_macro() {
       expanded = expanded.replace(conversion.written, conversion.expanded)
     }
   }

@@ -4,6 +4,7 @@ import ./catalog { Entry, Translation, quote }
 import ./compare { Fault, Original }
 import ./explain
 import ./formats
+import ./macros
 import ./messages { Message }
 import ./repairs
 import ./review
@@ -54,6 +55,7 @@ pub spec fn all_have_right_types(entries: [Entry]) -> Bool {
 spec fn found_no_fault() -> Bool {
   parse_original never failed
     and compare.parse_message never failed
+    and macros.check never failed
     and every review.review(_, _) returned outcome { outcome.fault is none }
 }
 
@@ -73,6 +75,12 @@ fn parse_original(entry: Entry) -> Original {
   singular = compare.parse_message(entry.singular)
   plural = entry.plural else return Original.new(singular)
   Original.of_plural(singular, compare.parse_message(plural))
+}
+
+fn parse_translation(entry: Entry, translation: Translation) -> Message {
+  translated = compare.parse_message(translation.text)
+  macros.check(entry, translated.format)
+  translated
 }
 
 fn Report.add_heading(edit self, translation: Translation, severity: Str, text: Str) {
@@ -170,7 +178,7 @@ fn Report.check_translation(edit self, entry: Entry, translation: Translation) {
     return
   }
 
-  translated = compare.parse_message(translation.text) catch fault {
+  translated = parse_translation(entry, translation) catch fault {
     @add_fault(translation, fault)
     @add_pair(entry, translation)
     @findings.add("\n")

@@ -18,7 +18,8 @@ try_entry() {
 
     # The program looks up its msgid with the macros expanded, so it won't find one that kept them.
     msgfmt --use-fuzzy -o de.mo de.po 2> /dev/null
-    if grep -aq '<PRI.*Ordner' de.mo && ! grep -aq '<PRI.*folder' de.mo; then
+    tr '\0' '\n' < de.mo > strings
+    if grep -aq '<PRI.*Ordner' strings && ! grep -aq '<PRI.*folder' strings; then
       echo "this passed, but msgfmt leaves its macro:"
       cat de.po
       exit 1

@@ -4,7 +4,7 @@
 set -eu
 
 echo '#include <inttypes.h>' | "${CC:-cc}" -dM -E - | awk '$2 ~ /^PRI[diouxX]/ { print $2 }' > macros
-awk '{ print "msgid \"%p\"\nmsgstr \"%<" $1 ">\"" }' macros > all.po
+awk '{ print "#, c-format\nmsgid \"%p\"\nmsgstr \"%<" $1 ">\"" }' macros > all.po
 "$PROGRAM" all.po > report || [ $? = 1 ]
 
 awk '
