@@ -31,6 +31,11 @@ test "there's no repair that would take a guess" {
   expect repair_of("%d from %s to %s", "von %s nach %s: %d") is none
 }
 
+test "the order of an original that repeats its arguments doesn't choose for her" {
+  original = each("%1$x %1$u %2$u %2$x", "%1$u %1$x %2$u %2$x")
+  expect repair_of(original, "%1$u %2$u %x") is none
+}
+
 test "there's no repair where numbers can't help" {
   expect repair_of("%d files in %s", each("In %s", "In %s: %ld", "%s %d %d", "%s: 5% d")) is none
 }
