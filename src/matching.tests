@@ -153,3 +153,36 @@ test "a longer pair, with some numbers, has the model's candidates" (pieces: Pie
 
   expect_as_modeled(pieces.map(piece => piece.sort), translation)
 }
+
+// One of the original's uses of an argument, and what the translator did with it.
+data Use { argument: Int, letter: Str, change: Edit }
+
+test "if she keeps the spellings, what she meant is a candidate, whatever the original repeats" {
+  var choices = List<Use>()
+  for argument in 1..=2 {
+    for letter in ["u", "x"] {
+      for change in [Edit.kept, :numbered, :dropped] {
+        choices.push(Use { argument, letter, change })
+      }
+    }
+  }
+
+  last = each(choices)
+  for first_uses in short_lists(choices) {
+    uses = first_uses + [last]
+    written = uses.filter(use => use.change != :dropped)
+    source = uses.map(use => "%{use.argument}${use.letter}").join(" ")
+    translation = written
+      .map(use => if use.change == :kept {
+        "%{use.letter}"
+      } else {
+        "%{use.argument}${use.letter}"
+      })
+      .join(" ")
+
+    found = candidates(source, translation) else panic("she added no placeholder")
+    for position, use in written {
+      expect (source, translation, found[position].has(use.argument)) == (source, translation, true)
+    }
+  }
+}
