@@ -268,6 +268,57 @@ fn Group.divide(self) -> List<Group>? {
   by_spelling
 }
 
+// A placeholder that she has numbered.
+data Use { binding: Binding, spelling: Text }
+
+// Returns the sources that her numbered placeholders may have left over. If she has numbered only
+// some uses of an argument that the original repeats, only their spelling shows which.
+fn unused_sources(original: [Placeholder], uses: [Use]) -> List<Placeholder> {
+  claim every source in result { original.has(source) }
+  claim if uses.is_empty() { result == original }
+
+  // A source is only passed over for a number that she wrote.
+  claim every source in original {
+    result.has(source) or any use in uses { use.binding == source.binding() }
+  }
+
+  if uses.is_empty() { return original }
+
+  sources_by_binding = original.group_by(source => source.binding())
+  var times_numbered = Map<Binding, Int>(), unmatched = Map<Use, Int>()
+  for use in uses {
+    invariant every binding, _ in times_numbered {
+      any done in uses { done.binding == binding }
+    }
+
+    invariant every key, _ in unmatched { uses.has(key) }
+
+    times_numbered.increment(use.binding)
+    unmatched.increment(use)
+  }
+
+  var unused = List<Placeholder>()
+  for index, source in original {
+    invariant every key, _ in unmatched { uses.has(key) }
+    invariant every done in original[..index] {
+      unused.has(done) or any use in uses { use.binding == done.binding() }
+    }
+
+    binding = source.binding()
+    if times_numbered.get(binding) is some(times) and times >= sources_by_binding[binding].size {
+      continue
+    }
+
+    if edit unmatched.get(Use { binding, spelling: source.spelling() }) is some(left) and left > 0 {
+      left -= 1
+    } else {
+      unused.push(source)
+    }
+  }
+
+  unused
+}
+
 // Returns a match for each placeholder that her own number settles, and a group of all that's left.
 fn match_by_number(original: [Placeholder], translation: [Placeholder]) -> (List<Match>, Group) {
   claim every position, found in translation {
@@ -291,48 +342,27 @@ fn match_by_number(original: [Placeholder], translation: [Placeholder]) -> (List
   }
 
   believes_numbers = numbers_fit(original, translation)
-  var matches = List<Match>(), taken = Map<Binding, Int>()
-  var rest = Group { slots: [], sources: [] }
+  var matches = List<Match>(), uses = List<Use>(), slots = List<Slot>()
   for position, placeholder in translation {
-    invariant every binding, times in taken {
-      times <= 0 or any found in translation {
-        is_chosen(original, translation, found) and found.binding() == binding
+    invariant every use in uses {
+      any found in translation {
+        is_chosen(original, translation, found) and found.binding() == use.binding
       }
     }
 
     invariant if every found in translation { not found.value.is_numbered } {
-      rest.slots.map(slot => slot.placeholder) == translation[..position]
+      uses.is_empty() and slots.map(slot => slot.placeholder) == translation[..position]
     }
 
     if believes_numbers and placeholder.value.is_numbered {
       matches.push(Match { positions: [position], candidates: [placeholder.binding()] })
-      taken.increment(placeholder.binding())
+      uses.push(Use { binding: placeholder.binding(), spelling: placeholder.spelling() })
     } else {
-      rest.slots.push(Slot { position, placeholder })
+      slots.push(Slot { position, placeholder })
     }
   }
 
-  for index, source in original {
-    invariant every binding, times in taken {
-      times <= 0 or any found in translation {
-        is_chosen(original, translation, found) and found.binding() == binding
-      }
-    }
-
-    // A source is only passed over for a number that she wrote.
-    invariant every done in original[..index] {
-      rest.sources.has(done) or is_taken(original, translation, done)
-    }
-
-    invariant if every found in translation { not found.value.is_numbered } {
-      rest.sources == original[..index]
-    }
-
-    edit times_taken = taken.get_or_insert(source.binding(), 0)
-    if times_taken > 0 { times_taken -= 1 } else { rest.sources.push(source) }
-  }
-
-  (matches, rest)
+  (matches, Group { slots, sources: unused_sources(original, uses) })
 }
 
 // Returns matches that cover each translated placeholder once, or none if the original doesn't

@@ -155,14 +155,14 @@ test "a longer pair, with some numbers, has the model's candidates" (pieces: Pie
 }
 
 // One of the original's uses of an argument, and what the translator did with it.
-data Use { argument: Int, letter: Str, change: Edit }
+data Mention { argument: Int, letter: Str, change: Edit }
 
 test "if she keeps the spellings, what she meant is a candidate, whatever the original repeats" {
-  var choices = List<Use>()
+  var choices = List<Mention>()
   for argument in 1..=2 {
     for letter in ["u", "x"] {
       for change in [Edit.kept, :numbered, :dropped] {
-        choices.push(Use { argument, letter, change })
+        choices.push(Mention { argument, letter, change })
       }
     }
   }
