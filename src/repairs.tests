@@ -22,6 +22,15 @@ test "a star goes with its value" {
   expect repair_of("%d: %.*s", "%3$.*s: %1$d") == "%3$.*2$s: %1$d"
 }
 
+test "a number after the % settles a choice, even if its star has none" {
+  expect repair_of("%.*s %.*s", "%4$.*s %2$.*s") == "%4$.*3$s %2$.*1$s"
+  expect repair_of("%u %x %.*s", "%1$x %2$u %4$.*s") == "%1$x %2$u %4$.*3$s"
+}
+
+test "the order of her stars doesn't choose for her" {
+  expect repair_of("%3$.*1$s %3$.*2$s", "%3$.*s %3$.*s") is none
+}
+
 test "numbers that she began are finished, and wrong ones are replaced" {
   expect repair_of("%d from %s to %s", "nach %3$s von %s: %d") == "nach %3$s von %2$s: %1$d"
   expect repair_of("%d files in %s", "In %1$s: %2$d") == "In %2$s: %1$d"
