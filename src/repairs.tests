@@ -111,3 +111,35 @@ test "a repair keeps every flag, width, precision and conversion" {
   expect repair_of("%{flags}*.*{conversion} %p", "%p%{flags}*.*{conversion}")
     == "%4$p%3${flags}*1$.*2${conversion}"
 }
+
+// One placeholder of the original, and whether she numbers each star that it has.
+data Starred { conversion: Conversion, width: Bool?, precision: Bool?, rank: u8 }
+type StarredPieces = List<Starred> where it.size <= 4
+
+fn star_text(star: Bool?, number: Int, is_always_numbered: Bool) -> Text {
+  is_numbered = star else return ""
+  if is_numbered or is_always_numbered { "*{number}$" } else { "*" }
+}
+
+// She writes every unsigned value with an o, so that only her numbers show which is which.
+test "if she numbers each value rightly, the repair keeps those numbers" (pieces: StarredPieces) {
+  var source = "", count = 0, moved = List<(u8, Text, Text)>()
+  for piece in pieces {
+    (width_at, precision_at) = (count + 1, count + 1 + Int(piece.width is not none))
+    count = precision_at + Int(piece.precision is not none)
+    point = if piece.precision is none { "" } else { "." }
+    [written, meant] = [false, true].map(is_whole => {
+      width = star_text(piece.width, width_at, is_whole)
+      "%{count}${width}{point}{star_text(piece.precision, precision_at, is_whole)}"
+    }) else panic("there are two")
+
+    letter = piece.conversion.spelling.last_bytes(1)
+    her_letter = if letter is "u" | "x" { "o" } else { letter }
+    source.add(meant + letter)
+    moved.push((piece.rank, written + her_letter, meant + her_letter))
+  }
+
+  moved.sort_by(each => each.0)
+  expect repair_of(source, moved.map(each => each.1).join(" "))
+    == moved.map(each => each.2).join(" ")
+}
