@@ -79,7 +79,14 @@ pub fn describe_warning(warning: Warning) -> Text {
     :ambiguous(written, arguments) => {
       placeholders = list_of(written.map(text => quote(text)), "and")
       choices = list_of(arguments.map(argument => "{argument}$"), "or")
-      "nothing shows which argument goes with {placeholders}; choose by writing {choices} after the %"
+      stars = if written.any(text => text.has('*')) {
+        ", and its own number after each *"
+      } else {
+        ""
+      }
+
+      "nothing shows which argument goes with {placeholders}; "
+        + "choose by writing {choices} after the %{stars}"
     }
     :count_left_out(argument) => {
       "it leaves out argument {argument}, which is right only if this form is for just one number"

@@ -90,6 +90,12 @@ pub fn Placeholder.binding(self) -> Binding {
   Binding { value: @value.argument, width: @width.argument(), precision: @precision.argument() }
 }
 
+// Whether it has a * with no number, whose argument then comes from nothing but its position.
+pub fn Placeholder.has_bare_star(self) -> Bool {
+  @width is :star(Read { is_numbered: false, .. })
+    or @precision is :star(Read { is_numbered: false, .. })
+}
+
 fn number_text(argument: Argument?) -> Text {
   if argument is some(number) { "{number}$" } else { "" }
 }

@@ -190,6 +190,8 @@ test "each warning is explained" with scenarios {
       .starts_with(`"%s" reads past the original's limit of 4,`)
     expect warning_for(`msgid "a" msgid_plural "%d of %d" msgstr[0] "%d"`)
       == `nothing shows which argument goes with "%d"; choose by writing 1$ or 2$ after the %`
+    expect warning_for(`msgid "%.*s %.*s" msgstr "%.*s %.*s"`)
+      .ends_with("choose by writing 2$ or 4$ after the %, and its own number after each *")
     expect warning_for(`msgid "%s%s%s" msgstr "%s%5s%9s"`)
       == `nothing shows which argument goes with "%s", "%5s" and "%9s"; choose by writing 1$, 2$ or 3$ after the %`
   })

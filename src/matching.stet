@@ -2,7 +2,7 @@
 // never a clue, since the order is just what a translator may have changed.
 part proofs/matching
 
-import ./formats { Binding, Placeholder }
+import ./formats { Amount, Argument, Binding, Placeholder }
 import ./kinds { Kind }
 
 // Placeholders of the translation that nothing tells apart, and what each could stand for.
@@ -15,12 +15,29 @@ fn shape(placeholder: Placeholder) -> (Kind, Bool, Bool) {
   (placeholder.value.kind, placeholder.width is :star(_), placeholder.precision is :star(_))
 }
 
-// Whether each number that she wrote is that of an original placeholder of the same type.
+// Whether `found` has the shape of `source`, and each number that she wrote in it is the source's.
+spec fn names(found: Placeholder, source: Placeholder) -> Bool {
+  shape(found) == shape(source)
+    and found.value.argument == source.value.argument
+    and (if found.width is :star(read) and read.is_numbered {
+      source.binding().width == read.argument
+    })
+    and if found.precision is :star(read) and read.is_numbered {
+      source.binding().precision == read.argument
+    }
+}
+
+// Whether her numbers in `found` name an original placeholder with this binding, and with no other.
+spec fn names_only(original: [Placeholder], found: Placeholder, binding: Binding) -> Bool {
+  (any source in original { names(found, source) })
+    and every source in original { not names(found, source) or source.binding() == binding }
+}
+
+// Whether each placeholder that she numbered names just one binding of the original.
 pub spec fn has_fitting_numbers(original: [Placeholder], translation: [Placeholder]) -> Bool {
   every found in translation {
-    not found.value.is_numbered or any source in original {
-      source.binding() == found.binding() and source.value.kind == found.value.kind
-    }
+    not found.value.is_numbered
+      or any source in original { names_only(original, found, source.binding()) }
   }
 }
 
@@ -36,7 +53,7 @@ pub spec fn is_chosen(
 // Whether she has given this source's arguments to a placeholder, by such a number.
 spec fn is_taken(original: [Placeholder], translation: [Placeholder], source: Placeholder) -> Bool {
   any found in translation {
-    is_chosen(original, translation, found) and found.binding() == source.binding()
+    is_chosen(original, translation, found) and names_only(original, found, source.binding())
   }
 }
 
@@ -99,7 +116,7 @@ pub spec fn Match.is_fair(self, original: [Placeholder], translation: [Placehold
   @positions.size > 0 and @candidates.size > 0 and every position in @positions {
     translation.get(position) is some(found)
       and if is_chosen(original, translation, found) {
-        @candidates == [found.binding()]
+        @candidates.size == 1 and names_only(original, found, @candidates[0])
       } else {
         (every source in original {
           @candidates.has(source.binding())
@@ -208,14 +225,71 @@ fn Group.to_match(self) -> Match {
   }
 }
 
-// If one of her numbers is wrong, the others may fit only by chance, so none is believed.
-fn numbers_fit(original: [Placeholder], translation: [Placeholder]) -> Bool {
-  claim result == has_fitting_numbers(original, translation)
+// Whether the star has no number, or else this one.
+fn allows(amount: Amount, argument: Argument?) -> Bool {
+  if amount is :star(read) and read.is_numbered { argument == read.argument } else { true }
+}
+
+// Returns the binding that her numbers name, if there's just one. `known` saves a search.
+fn named_binding(
+  original: [Placeholder],
+  known: Set<(Binding, Kind)>,
+  found: Placeholder,
+) -> Binding? {
+  proved require known.has((found.binding(), found.value.kind)) == any source in original {
+    source.binding() == found.binding() and source.value.kind == found.value.kind
+  }
+
+  claim if result is some(binding) {
+    names_only(original, found, binding)
+  } else {
+    every source in original { not names_only(original, found, source.binding()) }
+  }
+
+  if not found.has_bare_star() {
+    return if known.has((found.binding(), found.value.kind)) { found.binding() } else { none }
+  }
+
+  named = original.filter(source => {
+    source.value.argument == found.value.argument
+      and shape(source) == shape(found)
+      and allows(found.width, source.binding().width)
+      and allows(found.precision, source.binding().precision)
+  })
+
+  binding = (try named.first()).binding()
+  if named.all(source => source.binding() == binding) { binding } else { none }
+}
+
+// Returns the binding that she chose for each placeholder, where she chose one. If one of her
+// numbers is wrong, the others may fit only by chance, so none is believed.
+fn chosen_bindings(original: [Placeholder], translation: [Placeholder]) -> List<Binding?> {
+  claim result.size == translation.size
+  claim every position, found in translation {
+    (result[position] is not none) == is_chosen(original, translation, found)
+      and if result[position] is some(binding) { names_only(original, found, binding) }
+  }
 
   known = Set.of(original.map(source => (source.binding(), source.value.kind)))
-  translation.all(found => {
-    not found.value.is_numbered or known.has((found.binding(), found.value.kind))
-  })
+  var bindings = List<Binding?>()
+  for position, found in translation {
+    invariant bindings.size == position
+    invariant every index in 0..position {
+      (bindings[index] is not none) == translation[index].value.is_numbered
+        and if bindings[index] is some(binding) {
+          names_only(original, translation[index], binding)
+        }
+    }
+
+    if found.value.is_numbered {
+      binding = named_binding(original, known, found) else return translation.map(_ => none)
+      bindings.push(binding)
+    } else {
+      bindings.push(none)
+    }
+  }
+
+  bindings
 }
 
 // Divides the group by each clue in turn. Returns none if it's short of sources of some shape.
@@ -333,7 +407,8 @@ fn match_by_number(original: [Placeholder], translation: [Placeholder]) -> (List
     group.positions.size == 1
       and group.positions[0] < translation.size
       and is_chosen(original, translation, translation[group.positions[0]])
-      and group.candidates == [translation[group.positions[0]].binding()]
+      and group.candidates.size == 1
+      and names_only(original, translation[group.positions[0]], group.candidates[0])
   }
 
   claim result.1.is_left_over(original, translation)
@@ -341,12 +416,12 @@ fn match_by_number(original: [Placeholder], translation: [Placeholder]) -> (List
     result.1.sources == original and result.1.slots.map(slot => slot.placeholder) == translation
   }
 
-  believes_numbers = numbers_fit(original, translation)
+  bindings = chosen_bindings(original, translation)
   var matches = List<Match>(), uses = List<Use>(), slots = List<Slot>()
   for position, placeholder in translation {
     invariant every use in uses {
       any found in translation {
-        is_chosen(original, translation, found) and found.binding() == use.binding
+        is_chosen(original, translation, found) and names_only(original, found, use.binding)
       }
     }
 
@@ -354,9 +429,9 @@ fn match_by_number(original: [Placeholder], translation: [Placeholder]) -> (List
       uses.is_empty() and slots.map(slot => slot.placeholder) == translation[..position]
     }
 
-    if believes_numbers and placeholder.value.is_numbered {
-      matches.push(Match { positions: [position], candidates: [placeholder.binding()] })
-      uses.push(Use { binding: placeholder.binding(), spelling: placeholder.spelling() })
+    if bindings[position] is some(binding) {
+      matches.push(Match { positions: [position], candidates: [binding] })
+      uses.push(Use { binding, spelling: placeholder.spelling() })
     } else {
       slots.push(Slot { position, placeholder })
     }

@@ -46,7 +46,7 @@ fn swap_fault(translation: Message, matches: [Match]) -> Fault? {
 fn ambiguity(translation: Message, group: Match) -> Warning {
   :ambiguous(
     group.positions.map(position => translation.format.placeholders[position].written),
-    group.candidates.map(binding => Int(binding.value)),
+    Set.of(group.candidates.map(binding => Int(binding.value))).keys(),
   )
 }
 
@@ -92,9 +92,11 @@ fn cautions(original: Original, translation: Message) -> List<Warning> {
 fn matches_for(original: Original, translation: Message) -> List<Match> {
   spec sources = original.message.format.placeholders
   spec placeholders = translation.format.placeholders
-  claim every group in result {
-    gets_candidates(translation, group)
-      or any found in placeholders { not matching.may_be_in_place(sources, placeholders, found) }
+  claim if compare.is_safe(original, translation) {
+    every group in result {
+      gets_candidates(translation, group)
+        or any found in placeholders { not matching.may_be_in_place(sources, placeholders, found) }
+    }
   }
 
   claim if matching.has_open_choice(sources, placeholders) {

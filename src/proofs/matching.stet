@@ -99,7 +99,7 @@ proof fn stays_open(original: [Placeholder], translation: [Placeholder], groups:
 // type of an original one, there are enough of those to go round.
 pub proof fn enough_sources(original: [Placeholder], translation: [Placeholder]) {
   require formats.takes_in_turn(translation)
-  require (every found in translation { found.value.is_numbered })
+  require (every found in translation { found.value.is_numbered and not found.has_bare_star() })
     or every found in translation { not found.value.is_numbered }
   require every found in translation {
     any source in original {
