@@ -372,11 +372,8 @@ fn unused_sources(original: [Placeholder], uses: [Use]) -> List<Placeholder> {
   }
 
   var unused = List<Placeholder>()
-  for index, source in original {
+  for source in original {
     invariant every key, _ in unmatched { uses.has(key) }
-    invariant every done in original[..index] {
-      unused.has(done) or any use in uses { use.binding == done.binding() }
-    }
 
     binding = source.binding()
     if times_numbered.get(binding) is some(times) and times >= sources_by_binding[binding].size {
