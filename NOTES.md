@@ -1,13 +1,7 @@
 # Notes
 
 ## Open questions
-- **Should two placeholders of one type fail a translation whose types are all right?** `%s nach %s` for `%s to %s` can't crash, but nothing shows whether the two were swapped. The checker says so in a warning, and the translation passes. Failing it would make her number every such message.
-- **Should a translation that reads more of a string fail?** `%s` for `%.4s` passes with a warning, which `--quiet` hides. It crashes only if the program's string has no end marker, and the checker can't see that. The alternative is to fail it.
 - **Should a plural form be allowed to leave out a last argument that isn't its count?** `%d Datei` for `%d files in %s` loses the folder, and an empty form for `%d files` prints nothing. Both pass, with a warning that speaks of a count. The alternative is to allow it only for an integer, in a form that isn't empty.
-- **Should a translation that has a placeholder too many also be told of a choice?** `%s %s %s` for `%s %s` gets just its error, and the warning comes once that's mended. The alternative is to warn at once, about a set of placeholders that she's about to change.
-- **Should a spelling count where the original repeats an argument and she doesn't?** `%s %s` for `%1$s %1$s %2$-9s` fails as a swap, with no repair, since both are spelled like argument 1. It passes once she numbers it. The alternative is a warning, which would also let some real swaps pass.
-- **Should flags and widths be checked?** `%#s` and `%.3c` pass, since glibc ignores what C leaves undefined there. So does `%2147483647d`, which prints 2 GB of spaces and makes printf fail. The alternative is to refuse such flags and set a limit on widths.
-- **Should `objc-format` entries be checked?** They're skipped as another language's, though their formats are C's with `%@` added. So is an entry whose flag is mistyped, as in `C-format`.
 
 ## Rules that must always hold
 1. A translation that would read an argument as the wrong type, or one that the program doesn't pass, never passes.
@@ -24,10 +18,10 @@
 - Three things show which placeholder is which, after its type: her own numbers, unless one of them is wrong; its letter; and its whole spelling. A letter or a spelling counts only if she uses none more often than the original does, among all that it would tell apart. Order never counts.
 - A number after the `%` counts even if its `*` has none yet, unless it could then mean two different stars, which makes it as good as wrong. A number on the `*` alone shows nothing.
 - A translation with more placeholders of some type than the original has for it gets just its error. It's told of a choice once that's mended.
-- A swap that the letter or the spelling shows, such as `%x %u` for `%u %x`, fails unless she has numbered it that way.
+- A swap that the letter or the spelling shows, such as `%x %u` for `%u %x`, fails unless she has numbered it that way. That holds where the original repeats an argument too, as in `%s %s` for `%1$s %1$s %2$-9s`.
 - A `*` has to stay with the same value, and as a width or a precision, as in the original.
 - Each form of a plural is compared with `msgid_plural`, which `msgid` mustn't contradict. A form may leave out the last argument, with a warning. An empty form beside filled ones is checked like any other.
-- Dropping or raising a string's precision, as in `%s` for `%.4s`, gets a warning.
+- Dropping or raising a string's precision, as in `%s` for `%.4s`, gets just a warning, since real translations often do it harmlessly.
 - A repair is shown with any warnings that it would get itself.
 - `%n` never passes, and `%m` has to appear as often as in the original.
 - A placeholder or a `%m` with the space flag, as in `50% der` or `50% mehr`, fails as a stray percent sign unless the original uses that flag.

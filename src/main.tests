@@ -387,3 +387,17 @@ test "a macro that gettext won't expand doesn't pass" with scenarios {
   )
   with_tool(() => { expect run_on(contents).exit_code == 1 })
 }
+
+test "flags and widths aren't limited" with scenarios {
+  with_tool(() => {
+    expect run_on(pair("%s %c %d", "%#s %.3c %2147483647d"))
+      == CommandResult { stdout: "de.po: 1 passed, 0 failed\n" }
+  })
+}
+
+test "objc-format and a mistyped format flag are skipped, and counted" with scenarios {
+  with_tool(() => {
+    expect run_on(each("#, objc-format\n", "#, C-format\n") + pair("%d", "%s"))
+      == CommandResult { stdout: "de.po: 0 passed, 0 failed, 1 skipped as not printf formats\n" }
+  })
+}
