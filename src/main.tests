@@ -401,3 +401,109 @@ test "objc-format and a mistyped format flag are skipped, and counted" with scen
       == CommandResult { stdout: "de.po: 0 passed, 0 failed, 1 skipped as not printf formats\n" }
   })
 }
+
+test "a plural form that loses its folder fails" with scenarios {
+  contents = """
+    #, c-format
+    msgid "%d file in %s"
+    msgid_plural "%d files in %s"
+    msgstr[0] "%d Datei"
+    msgstr[1] "%d Dateien in %s"
+    """
+  stdout = """
+    de.po:4: error: it leaves out argument 2
+      original:    "%d files in %s"
+      translation: "%d Datei"
+
+    de.po: 1 passed, 1 failed
+
+    """
+  with_tool(() => {
+    expect run_on(contents) == CommandResult { exit_code: 1, stdout }
+  })
+}
+
+test "a plural form may lose an integer, or a string if no integer is printed" with scenarios {
+  contents = """
+    #, c-format
+    msgid "%s: %lu file"
+    msgid_plural "%s: %lu files"
+    msgstr[0] "%s: eine Datei"
+    msgstr[1] "%s: %lu Dateien"
+
+    #, c-format
+    msgid "%s: shrank by %s byte"
+    msgid_plural "%s: shrank by %s bytes"
+    msgstr[0] "%s: um ein Byte geschrumpft"
+    msgstr[1] "%1$s: um %2$s Bytes geschrumpft"
+
+    #, c-format
+    msgid "%s file"
+    msgid_plural "%s files"
+    msgstr[0] "eine Datei"
+    msgstr[1] "%s Dateien"
+    """
+  with_tool(() => {
+    write_file("de.po", contents)
+    expect run_command("--quiet de.po")
+      == CommandResult { stdout: "de.po: 6 passed (3 with warnings), 0 failed\n" }
+  })
+}
+
+test "a plural form can't lose a float or a character beside a count" with scenarios {
+  contents = """
+    #, c-format
+    msgid "%<PRIu64> file, %.1f MB"
+    msgid_plural "%<PRIu64> files, %.1f MB"
+    msgstr[0] "%<PRIu64> Datei"
+    msgstr[1] "%<PRIu64> Dateien, %.1f MB"
+
+    #, c-format
+    msgid "%d file of type %c"
+    msgid_plural "%d files of type %c"
+    msgstr[0] "%d Datei vom Typ %c"
+    msgstr[1] "%d Dateien"
+    """
+  stdout = """
+    de.po:4: error: it leaves out argument 2
+      original:    "%<PRIu64> files, %.1f MB"
+      translation: "%<PRIu64> Datei"
+
+    de.po:11: error: it leaves out argument 2
+      original:    "%d files of type %c"
+      translation: "%d Dateien"
+
+    de.po: 2 passed, 2 failed
+
+    """
+  with_tool(() => {
+    write_file("de.po", contents)
+    expect run_command("--quiet de.po") == CommandResult { exit_code: 1, stdout }
+  })
+}
+
+test "there's no repair for a plural form that loses its folder" with scenarios {
+  contents = """
+    #, c-format
+    msgid "%d file of type %c in %s"
+    msgid_plural "%d files of type %c in %s"
+    msgstr[0] "Typ %c: %d Datei"
+    msgstr[1] "Typ %c in %s: %d Dateien"
+    """
+  stdout = """
+    de.po:4: error: it reads argument 1 as a character, but the program passes an int
+      original:    "%d files of type %c in %s"
+      translation: "Typ %c: %d Datei"
+
+    de.po:5: error: it reads argument 1 as a character, but the program passes an int
+      original:    "%d files of type %c in %s"
+      translation: "Typ %c in %s: %d Dateien"
+      repair:      "Typ %2$c in %3$s: %1$d Dateien"
+
+    de.po: 0 passed, 2 failed
+
+    """
+  with_tool(() => {
+    expect run_on(contents) == CommandResult { exit_code: 1, stdout }
+  })
+}
