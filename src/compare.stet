@@ -1,5 +1,5 @@
 // Decides whether a translation is safe to print with the arguments of its original.
-import ./formats { Placeholder, Read }
+import ./formats { Format, Placeholder, Read }
 import ./kinds { Kind }
 import ./messages { Message, Unreadable }
 
@@ -46,10 +46,24 @@ spec fn is_mixed(message: Message) -> Bool {
   }
 }
 
+// Whether it prints its value as an integer, with any length or by a macro.
+spec fn prints_integer(source: Placeholder) -> Bool {
+  source.conversion.letter is 'd' | 'i' | 'o' | 'u' | 'x' | 'X' | 'b' | 'B'
+}
+
+// Whether a form may leave out this argument of its plural. It has to be the last, and to be
+// printed as an integer, unless no argument is.
+pub spec fn may_leave_out(plural: Format, argument: Int) -> Bool {
+  (every read in plural.all_reads() { read.argument <= argument })
+    and ((any source in plural.placeholders {
+      prints_integer(source) and source.value.argument == argument
+    }) or every source in plural.placeholders { not prints_integer(source) })
+}
+
 // Whether the original takes this argument, and the translation may not do without it.
 spec fn is_needed(original: Original, argument: Int) -> Bool {
   reads_argument(original.message, argument)
-    and not (original.is_plural and argument == original.message.count)
+    and not (original.is_plural and may_leave_out(original.message.format, argument))
 }
 
 // Whether the original has a placeholder with the same value, width and precision arguments.
@@ -246,11 +260,13 @@ pub fn Original.fault(self, translation: Message) -> Fault? {
     translation.reads.has(read) and not is_passed(self, read)
   }
 
-  // It loses none of them, but for a plural's last.
+  // It loses none of them, but for a plural's last, if that may be its count.
   claim if result is none {
     every source in @message.reads {
       reads_argument(translation, source.argument)
-        or (@is_plural and source.argument == @message.count)
+        or (@is_plural
+          and source.argument == @message.count
+          and may_leave_out(@message.format, source.argument))
     }
   }
 
@@ -278,3 +294,19 @@ pub fn Original.fault(self, translation: Message) -> Fault? {
 
 // The comparison can always be satisfied, since a copy of the original passes.
 pub proof fn a_copy_is_safe(original: Original) { claim original.fault(original.message) is none }
+
+// The harm, without the rule for counts: if the original has a number, as "%d files in %s" does,
+// then no translation that passes has lost a name.
+pub proof fn no_name_is_lost(
+  original: Original,
+  translation: Message,
+  number: Placeholder,
+  name: Placeholder,
+) {
+  spec sources = original.message.format.placeholders
+
+  require sources.has(number), number.conversion.letter is 'd' | 'u'
+  require sources.has(name), name.value.kind is :string | :wide_string
+
+  claim if original.fault(translation) is none { reads_argument(translation, name.value.argument) }
+}

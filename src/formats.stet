@@ -200,8 +200,14 @@ fn Parser.conversion(edit self) -> (Conversion, Kind?) {
   (Conversion { written, expanded: written, letter }, kinds.of_conversion(length, letter))
 }
 
+// Whether it has the letter of a string, if it reads one.
+pub spec fn has_string_letter(found: Placeholder) -> Bool {
+  if found.value.kind is :string | :wide_string { found.conversion.letter is 's' | 'S' }
+}
+
 // Consumes what follows the % at `start`. Returns none for %m, which prints the last error's text.
 fn Parser.placeholder(edit self, start: Size, before: Str) -> Placeholder? {
+  claim if succeeds and result is some(found) { has_string_letter(found) }
   claim @unnumbered >= old @unnumbered
   claim if succeeds and result is some(found) and not found.value.is_numbered {
     old @unnumbered < found.value.argument <= @unnumbered
@@ -236,6 +242,9 @@ pub spec fn takes_in_turn(placeholders: [Placeholder]) -> Bool {
 
 pub fn parse(text: Str) -> Format {
   claim if succeeds { takes_in_turn(result.placeholders) }
+  claim if succeeds {
+    every found in result.placeholders { has_string_letter(found) }
+  }
 
   var parser = Parser { input: scan.new(text) }
   var placeholders = List<Placeholder>(), wording = "", error_texts = List<Text>()

@@ -38,11 +38,9 @@ fn read_catalog(file: cli.File) -> List<Entry> {
   }
 }
 
-// Whether the file was read, and none of its translations reads an argument as the wrong type.
+// Whether the file was read, and none of its translations has a wrong type or has lost its text.
 spec fn is_cleared(file: cli.File) -> Bool {
-  any read_catalog(asked) returned entries {
-    asked == file and report.all_have_right_types(entries)
-  }
+  any read_catalog(asked) returned entries { asked == file and report.all_are_intact(entries) }
 }
 
 fn check_file(file: cli.File, is_quiet: Bool) -> u8 {
@@ -72,7 +70,7 @@ fn check_file(file: cli.File, is_quiet: Bool) -> u8 {
 }
 
 fn check_files(files: Files, is_quiet: Bool) -> u8 {
-  // The code is 0 only if no file has a wrong type.
+  // The code is 0 only if every file is cleared.
   claim result != 0 or every file in files { is_cleared(file) }
 
   // It's the highest of the files' codes, unless the report was lost.

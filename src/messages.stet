@@ -18,6 +18,7 @@ pub type Message {
   claim @reads == @format.all_reads()
   claim every placeholder in @format.placeholders { @reads.has(placeholder.value) }
   claim formats.takes_in_turn(@format.placeholders)
+  claim every placeholder in @format.placeholders { formats.has_string_letter(placeholder) }
 
   // The count is bounded, and it's the highest argument that the scan found.
   claim @count <= 4096
@@ -83,6 +84,7 @@ spec fn agrees(format: Format, answer: Answer) -> Bool {
 fn confirm(text: Str, take format: Format, answer: Answer) -> Message {
   proved require formats.parse(text) returns scanned and scanned == format
   proved require formats.takes_in_turn(format.placeholders)
+  proved require every placeholder in format.placeholders { formats.has_string_letter(placeholder) }
   claim succeeds == agrees(old format, answer)
   claim if succeeds { result.text == text }
   claim if succeeds { result.count == answer.count and result.format == old format }

@@ -41,13 +41,27 @@ spec fn has_right_types(entry: Entry, form: Translation) -> Bool {
     }
 }
 
-spec fn count_wrong_types(entry: Entry) -> Int {
-  forms_to_check(entry).count(form => not has_right_types(entry, form))
+// Whether the form reads every argument of its original, but for one that a plural may leave out.
+spec fn keeps_arguments(entry: Entry, form: Translation) -> Bool {
+  formats.parse(entry.plural else entry.singular) returns original
+    and formats.parse(form.text) returns translated
+    and every source in original.all_reads() {
+      (any read in translated.all_reads() { read.argument == source.argument })
+        or (entry.plural is not none and compare.may_leave_out(original, source.argument))
+    }
 }
 
-pub spec fn all_have_right_types(entries: [Entry]) -> Bool {
+spec fn is_intact(entry: Entry, form: Translation) -> Bool {
+  has_right_types(entry, form) and keeps_arguments(entry, form)
+}
+
+spec fn count_broken(entry: Entry) -> Int {
+  forms_to_check(entry).count(form => not is_intact(entry, form))
+}
+
+pub spec fn all_are_intact(entries: [Entry]) -> Bool {
   every entry in entries {
-    every form in forms_to_check(entry) { has_right_types(entry, form) }
+    every form in forms_to_check(entry) { is_intact(entry, form) }
   }
 }
 
@@ -166,7 +180,7 @@ fn Report.check_translation(edit self, entry: Entry, translation: Translation) {
     }
   }
 
-  claim @failed > old @failed or has_right_types(entry, translation)
+  claim @failed > old @failed or is_intact(entry, translation)
 
   original = parse_original(entry) catch fault {
     @failed += 1
@@ -190,7 +204,7 @@ fn Report.check_translation(edit self, entry: Entry, translation: Translation) {
 
 fn Report.check_entry(edit self, entry: Entry) {
   claim @passed + @failed == old @passed + old @failed + forms_to_check(entry).size
-  claim @failed >= old @failed + count_wrong_types(entry)
+  claim @failed >= old @failed + count_broken(entry)
   claim (@failed == old @failed) == found_no_fault()
 
   if entry.is_header() { return }
@@ -203,8 +217,7 @@ fn Report.check_entry(edit self, entry: Entry) {
     spec failed_before = @failed
     for index, translation in entry.translations {
       invariant @failed
-        >= failed_before
-          + entry.translations[..index].count(form => not has_right_types(entry, form))
+        >= failed_before + entry.translations[..index].count(form => not is_intact(entry, form))
 
       @check_translation(entry, translation)
     }
@@ -212,18 +225,18 @@ fn Report.check_entry(edit self, entry: Entry) {
 }
 
 pub fn Report.new(file_name: Str, entries: [Entry], is_quiet: Bool) -> Report {
-  // Every form of every entry is counted once, and as a failure if it has a wrong type.
+  // Every form of every entry is counted once, and as a failure if it isn't intact.
   claim result.passed + result.failed == entries.sum(entry => forms_to_check(entry).size)
-  claim result.failed >= entries.sum(entry => count_wrong_types(entry))
+  claim result.failed >= entries.sum(entry => count_broken(entry))
   claim result.failed >= 0
-  claim result.failed > 0 or all_have_right_types(entries)
+  claim result.failed > 0 or all_are_intact(entries)
 
   // There's a failure just when a message was refused, or a review found a fault.
   claim (result.failed == 0) == found_no_fault()
 
   var report = Report { file_name: printf.replace_control_chars(file_name), is_quiet }
   for index, entry in entries {
-    invariant report.failed >= entries[..index].sum(done => count_wrong_types(done))
+    invariant report.failed >= entries[..index].sum(done => count_broken(done))
 
     report.check_entry(entry)
   }

@@ -88,3 +88,50 @@ test "a placeholder too many fails, and the choice waits until it's mended" {
     fault: :extra_argument(formats.Read { argument: 3, kind: :string, is_numbered: false }, 2),
   }
 }
+
+// One use of an argument, and whether it prints that argument as an integer. N stands for the
+// argument's number. A star belongs to a string that is argument 1.
+const uses: List<(Text, Bool)> = [
+  ("%N$d", true),
+  ("%N$hhi", true),
+  ("%N$#o", true),
+  ("%N$zu", true),
+  ("%N$llx", true),
+  ("%N$08X", true),
+  ("%N$b", true),
+  ("%N$lB", true),
+  ("%N$<PRIu64>", true),
+  ("%N$<PRIdFAST8>", true),
+  ("%N$d %1$*N$s", true),
+  ("%1$*N$s", false),
+  ("%1$.*N$s", false),
+  ("%N$c", false),
+  ("%N$lc", false),
+  ("%N$s", false),
+  ("%N$S", false),
+  ("%N$.0f", false),
+  ("%N$La", false),
+  ("%N$p", false),
+]
+
+test "a form may leave out a last argument that's an integer, or any last one if none is" {
+  is_plural = each(true, false)
+  for (middle, is_middle_integer) in uses {
+    for (last, is_last_integer) in uses {
+      (second, third) = (middle.replace("N", "2"), last.replace("N", "3"))
+      form = "%1$s {second}"
+      expected = if is_plural and (is_last_integer or not is_middle_integer) {
+        Review { fault: none, warnings: [:count_left_out(3)] }
+      } else {
+        Review { fault: :left_out(3) }
+      }
+
+      // The last argument is the one with the highest number, wherever it's written.
+      for source in ["{form} {third}", "{third} {form}"] {
+        original = Original.new(Message.parse(source), is_plural)
+        expect (source, review(original, Message.parse(form))) == (source, expected)
+        expect review(original, Message.parse("%1$s")).fault == :left_out(2)
+      }
+    }
+  }
+}
