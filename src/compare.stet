@@ -193,9 +193,15 @@ pub fn Original.of_plural(singular: Message, take plural: Message) -> Original {
 }
 
 // A plural form may do without its count, as "eine Datei" does. That's only safe for the last
-// argument, which printf then never has to step over.
+// argument, which printf then never has to step over. Nothing says which argument is the count, so
+// it's taken to be an integer, if the plural prints any. Some programs pass theirs as a string.
 fn Original.required(self) -> Size {
-  if @is_plural and @passed.size > 0 { @passed.size - 1 } else { @passed.size }
+  if not @is_plural or @passed.is_empty() { return @passed.size }
+
+  integers = @message.format.placeholders.filter(source => source.conversion.is_integer())
+  may_be_count =
+    integers.is_empty() or integers.any(source => source.value.argument == @passed.size)
+  if may_be_count { @passed.size - 1 } else { @passed.size }
 }
 
 // Returns the first placeholder or %m that has the space flag, as it's written.

@@ -20,6 +20,10 @@ pub data Conversion { written: Text, expanded: Text, letter: Char }
 
 pub fn Conversion.is_macro(self) -> Bool { @written != @expanded }
 
+pub fn Conversion.is_integer(self) -> Bool {
+  @letter is 'd' | 'i' | 'o' | 'u' | 'x' | 'X' | 'b' | 'B'
+}
+
 pub data Placeholder {
   // The wording since the previous placeholder. It includes any %% and %m, which read no argument.
   before: Text,
