@@ -507,3 +507,86 @@ test "there's no repair for a plural form that loses its folder" with scenarios 
     expect run_on(contents) == CommandResult { exit_code: 1, stdout }
   })
 }
+
+test "an empty form beside a filled one fails, with no warning" with scenarios {
+  contents = """
+    #, c-format
+    msgid "%d file"
+    msgid_plural "%d files"
+    msgstr[0] "%d Datei"
+    msgstr[1] ""
+
+    #, c-format
+    msgid "%d file in %s"
+    msgid_plural "%d files in %s"
+    msgstr[0] ""
+    msgstr[1] "%d Dateien in %s"
+    """
+  stdout = """
+    de.po:5: error: this plural form is empty, though another is filled in
+      original:    "%d files"
+      translation: ""
+
+    de.po:10: error: this plural form is empty, though another is filled in
+      original:    "%d files in %s"
+      translation: ""
+
+    de.po: 2 passed, 2 failed
+
+    """
+  with_tool(() => {
+    expect run_on(contents) == CommandResult { exit_code: 1, stdout }
+  })
+}
+
+test "an empty form fails without placeholders too, unless its entry isn't checked" with scenarios {
+  contents = """
+    msgid "Delete the file?"
+    msgid_plural "Delete the files?"
+    msgstr[0] "Datei löschen?"
+    msgstr[1] ""
+
+    #, c-format
+    msgid "%d folder"
+    msgid_plural "%d folders"
+    msgstr[0] ""
+    msgstr[1] ""
+
+    #, python-format
+    msgid "%(n)d link"
+    msgid_plural "%(n)d links"
+    msgstr[0] "%(n)d Link"
+    msgstr[1] ""
+    """
+  stdout = """
+    de.po:4: error: this plural form is empty, though another is filled in
+      original:    "Delete the files?"
+      translation: ""
+
+    de.po: 1 passed, 1 failed, 1 untranslated, 1 skipped as not printf formats
+
+    """
+  with_tool(() => {
+    expect run_on(contents) == CommandResult { exit_code: 1, stdout }
+  })
+}
+
+test "a form of only blanks isn't empty" with scenarios {
+  blanks = each(" ", `\t`, `\n`)
+  start = "msgid \"file\" msgid_plural \"files\" msgstr[0] \"{blanks}\""
+  with_tool(() => {
+    expect run_on("{start} msgstr[1] \"Dateien\"")
+      == CommandResult { stdout: "de.po: 2 passed, 0 failed\n" }
+    expect run_on("{start} msgstr[1] \"\"").stdout
+      .starts_with("de.po:1: error: this plural form is empty, though another is filled in")
+  })
+}
+
+test "a faulty original is the error shown for an empty form too" with scenarios {
+  with_tool(() => {
+    outcome = run_on(`msgid "%s file" msgid_plural "%d files" msgstr[0] "" msgstr[1] "%d Dateien"`)
+    heading = "de.po:1: error: in the original, it reads argument 1 as both an int and a string"
+    expect outcome.exit_code == 1
+    expect outcome.stdout.lines().filter(line => line.starts_with("de.po:1:")) == [heading, heading]
+  })
+}
