@@ -51,8 +51,9 @@ spec fn keeps_arguments(entry: Entry, form: Translation) -> Bool {
     }
 }
 
+// Whether the form has some text, and has neither garbled an argument nor lost one.
 spec fn is_intact(entry: Entry, form: Translation) -> Bool {
-  has_right_types(entry, form) and keeps_arguments(entry, form)
+  form.text != "" and has_right_types(entry, form) and keeps_arguments(entry, form)
 }
 
 spec fn count_broken(entry: Entry) -> Int {
