@@ -9,7 +9,7 @@ None.
 3. A suggested repair itself passes the same check.
 4. When two placeholders share a type and nothing shows which is which, I'm told so, and the checker doesn't choose for me.
 5. The C library's count of arguments is never believed until it's within bounds and agrees with the checker's own scan. A message on which the two disagree never passes.
-6. A plural form that passes leaves out nothing but the last argument of `msgid_plural`, and that only if `msgid_plural` prints it as an integer, or prints no argument as one.
+6. A plural form that passes isn't empty. It leaves out nothing but the last argument of `msgid_plural`, and that only if `msgid_plural` prints it as an integer, or prints no argument as one.
 
 ## Other rules
 - Every entry is checked, even a fuzzy one or one with no flag. The exceptions are the header, an obsolete or untranslated entry, and one that's flagged `no-c-format` or as another language's format. Any `c-format` flag outweighs those.
@@ -21,7 +21,8 @@ None.
 - A translation with more placeholders of some type than the original has for it gets just its error. It's told of a choice once that's mended.
 - A swap that the letter or the spelling shows, such as `%x %u` for `%u %x`, fails unless she has numbered it that way. That holds where the original repeats an argument too, as in `%s %s` for `%1$s %1$s %2$-9s`.
 - A `*` has to stay with the same value, and as a width or a precision, as in the original.
-- Each form of a plural is compared with `msgid_plural`, which `msgid` mustn't contradict. A form that leaves out the argument that rule 6 allows gets a warning. An empty form beside filled ones is checked like any other.
+- Each form of a plural is compared with `msgid_plural`, which `msgid` mustn't contradict. A form that leaves out the argument that rule 6 allows gets a warning.
+- In an entry that's checked, each empty form beside a filled one fails, with no warning and no repair. If the original is at fault, that's the error shown. A form of only blanks isn't empty, and an entry whose forms are all empty is untranslated.
 - Dropping or raising a string's precision, as in `%s` for `%.4s`, gets just a warning, since real translations often do it harmlessly.
 - A repair is shown with any warnings that it would get itself.
 - `%n` never passes, and `%m` has to appear as often as in the original.

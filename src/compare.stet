@@ -4,6 +4,7 @@ import ./kinds { Kind }
 import ./messages { Message, Unreadable }
 
 pub type Fault =
+  | empty_form
   | unreadable(Unreadable)
   | mixed_numbering
   | two_types(read: Read, other: Kind)
@@ -112,7 +113,7 @@ spec fn has_fault(original: Original, translation: Message, fault: Fault) -> Boo
     :error_texts(translated, wanted) => translated != wanted
       and translated == translation.format.error_texts.size
       and wanted == original.message.format.error_texts.size
-    :unreadable(_) | :two_types(_, _) | :swapped(_, _) => false
+    :empty_form | :unreadable(_) | :two_types(_, _) | :swapped(_, _) => false
     :macro_without_flag(_) | :macro_with_binary(_, _) => false
   }
 }

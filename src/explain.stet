@@ -34,6 +34,7 @@ fn describe_unreadable(reason: Unreadable) -> Text {
 
 pub fn describe_fault(fault: Fault) -> Text {
   match fault {
+    :empty_form => "this plural form is empty, though another is filled in"
     :unreadable(reason) => describe_unreadable(reason)
     :mixed_numbering => "it has numbers on only some of its placeholders"
     :two_types(read, other) => {

@@ -69,6 +69,7 @@ pub spec fn all_are_intact(entries: [Entry]) -> Bool {
 // Whether no message was refused, and no review found a fault.
 spec fn found_no_fault() -> Bool {
   parse_original never failed
+    and check_filled never failed
     and compare.parse_message never failed
     and macros.check never failed
     and every review.review(_, _) returned outcome { outcome.fault is none }
@@ -92,7 +93,16 @@ fn parse_original(entry: Entry) -> Original {
   Original.of_plural(singular, compare.parse_message(plural))
 }
 
+// An entry is only checked if it has a filled form, so an empty one is a gap in a plural. The
+// program would print no text for it, or if it's the first, msgfmt would drop the whole entry.
+fn check_filled(translation: Translation) {
+  claim fails == (translation.text == "")
+
+  if translation.text.is_empty() { fail Fault.empty_form }
+}
+
 fn parse_translation(entry: Entry, translation: Translation) -> Message {
+  check_filled(translation)
   translated = compare.parse_message(translation.text)
   macros.check(entry, translated.format)
   translated
