@@ -39,6 +39,14 @@ printf 'msgid "%s"\nmsgstr "%s"\n' "$counts%s" "$counts%s%s" > over.po
 expect_exit 1 over.po
 expect_text 'it takes 4097 arguments, and printf allows 4096'
 
+# A plural of that size, with one form that's whole, one that loses the string and one that's empty.
+printf 'msgid "a" msgid_plural "%s"\nmsgstr[0] "%s"\nmsgstr[1] "%s"\nmsgstr[2] ""\n' \
+  "$counts%s" "$counts%s" "$counts" > plural.po
+expect_exit 1 plural.po
+expect_text 'plural.po:3: error: it leaves out argument 4096'
+expect_text 'plural.po:4: error: this plural form is empty'
+expect_text 'plural.po: 1 passed, 2 failed'
+
 awk 'BEGIN { for (i = 0; i < 50000; i++) print "msgid \"" i ": %d %s\"\nmsgstr \"%s %d\"" }' > many.po
 expect_exit 1 many.po
 expect_text 'many.po: 0 passed, 50000 failed'
