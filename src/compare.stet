@@ -197,6 +197,10 @@ pub fn Original.of_plural(singular: Message, take plural: Message) -> Original {
 // argument, which printf then never has to step over. Nothing says which argument is the count, so
 // it's taken to be an integer, if the plural prints any. Some programs pass theirs as a string.
 fn Original.required(self) -> Size {
+  claim result
+    == @passed.size
+      - Int(@is_plural and @passed.size > 0 and may_leave_out(@message.format, @passed.size))
+
   if not @is_plural or @passed.is_empty() { return @passed.size }
 
   integers = @message.format.placeholders.filter(source => source.conversion.is_integer())
