@@ -1,7 +1,7 @@
 # Notes
 
 ## Open questions
-None.
+- **Should an argument count as left out if it's only kept as a `*`?** `%2$*1$s` for `%1$d files %2$*1$s` passes without a warning, in a plural or not, since it still reads argument 1. It no longer prints that number. The alternative is to fail it.
 
 ## Rules that must always hold
 1. A translation that would read an argument as the wrong type, or one that the program doesn't pass, never passes.
