@@ -1,7 +1,7 @@
 # Notes
 
 ## Open questions
-- **Should an argument count as left out if it's only kept as a `*`?** `%2$*1$s` for `%1$d files %2$*1$s` passes without a warning, in a plural or not, since it still reads argument 1. It no longer prints that number. The alternative is to fail it.
+None.
 
 ## Rules that must always hold
 1. A translation that would read an argument as the wrong type, or one that the program doesn't pass, never passes.
@@ -10,6 +10,9 @@
 4. When two placeholders share a type and nothing shows which is which, I'm told so, and the checker doesn't choose for me.
 5. The C library's count of arguments is never believed until it's within bounds and agrees with the checker's own scan. A message on which the two disagree never passes.
 6. A plural form that passes isn't empty. It leaves out nothing but the last argument of `msgid_plural`, and that only if `msgid_plural` prints it as an integer, or prints no argument as one.
+7. A saved file differs from mine only in the placeholders' numbers, and only in translations reported as fixed. It's saved whole or not at all, and only with `--fix` or `--ask`.
+8. Every translation that's written passes the check, so a second `--fix` changes nothing.
+9. A choice that's mine is written only as I answered it.
 
 ## Other rules
 - Every entry is checked, even a fuzzy one or one with no flag. The exceptions are the header, an obsolete or untranslated entry, and one that's flagged `no-c-format` or as another language's format. Any `c-format` flag outweighs those.
@@ -30,3 +33,10 @@
 - `%Ld` and `%qd` fail where glibc reports them as an int, as 2.36 does. Once they're numbered, its printf cuts them down to one.
 - Macros such as `%<PRIu64>` are understood. The plain, LEAST and FAST sizes are different types.
 - A translation with a macro fails where gettext would hand it to printf unexpanded: if the entry's last line of flags doesn't make it `c-format`, or if it also has `%b` or `%B`. If it isn't `c-format` and its `msgid` has a macro too, gettext never finds the entry, so it passes.
+- `--fix` writes just the repairs that the report would offer, and reads no input. `--ask` also asks about each translation that gets "nothing shows which", passing or not.
+- A translation isn't asked about if two choices of a listed placeholder are one argument with different stars. Stars that a clue or her own numbers tell apart don't stop the question.
+- An answer's numbers are plain digits, so `2$` and `+2` are refused. `=` is refused too if it leaves a placeholder with no choice, as it can where the original repeats an argument.
+- Input that can't be read counts as ended, and standard error says why. If a question can't be printed, the run ends with code 3, and that file isn't saved.
+- A number that stays the same keeps its bytes. One that's added or changed goes right after its `%` or `*`, even if the old one began in the next string.
+- Where an escape such as `\x25` or `\45` would swallow a new number's first digit, that digit is written as an escape too, as in `\x25\062$s`.
+- A file that has changed since it was read gets code 2 and no report, even if there was nothing to write.
