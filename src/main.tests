@@ -395,6 +395,13 @@ test "flags and widths aren't limited" with scenarios {
   })
 }
 
+test "an argument that's kept only as a star counts as kept" with scenarios {
+  with_tool(() => {
+    expect run_on(pair("%1$d files %2$*1$s", "%2$*1$s"))
+      == CommandResult { stdout: "de.po: 1 passed, 0 failed\n" }
+  })
+}
+
 test "objc-format and a mistyped format flag are skipped, and counted" with scenarios {
   with_tool(() => {
     expect run_on(each("#, objc-format\n", "#, C-format\n") + pair("%d", "%s"))
