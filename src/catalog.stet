@@ -1,8 +1,8 @@
 // Reads a gettext PO file, which is how translators keep their messages.
 import scan { Scanner }
 
-// One `msgstr` or `msgstr[N]`.
-pub data Translation { keyword: Text, line: Int, text: Text }
+// One `msgstr` or `msgstr[N]`. `start` is the offset in the file just after the keyword.
+pub data Translation { keyword: Text, line: Int, start: Size, text: Text }
 
 pub data Entry {
   flags: List<Text>,     // from the `#,` comments, such as c-format
@@ -73,22 +73,49 @@ fn read_escape(edit input: Scanner) -> u8 {
   u8.of(number) else fail input.error("this escape doesn't fit in a byte")
 }
 
+// A range of offsets in the file.
+pub data Span { start: Size, end: Size }
+
+// Consumes quoted strings. `add` gets each escape and each run of plain bytes, with its place.
+fn read_pieces(edit input: Scanner, add: fn([u8], Span)) {
+  while input.eat_token("\"") {
+    loop {
+      start = input.offset()
+      plain = input.eat_until_one_of(string_stops)
+      end = input.offset()
+      add(plain, Span { start, end })
+
+      if input.eat("\"") { break }
+      if not input.eat("\\") { fail input.error("this string has no closing quote") }
+      byte = read_escape(edit input)
+      add([byte], Span { start: end, end: input.offset() })
+    }
+  }
+}
+
 // Consumes one or more quoted strings, and joins them.
 fn read_string(edit input: Scanner) -> Text {
   start = input.offset()
   if input.skip_to_token() != '"' { fail input.error_at(start, "expected a quoted string") }
 
   var bytes = List<u8>()
-  while input.eat_token("\"") {
-    loop {
-      bytes.extend(input.eat_until_one_of(string_stops))
-      if input.eat("\"") { break }
-      if not input.eat("\\") { fail input.error("this string has no closing quote") }
-      bytes.push(read_escape(edit input))
+  read_pieces(edit input, (piece, _) => bytes.extend(piece))
+  bytes.into_text() else fail input.error_at(start, "this string's escapes aren't UTF-8")
+}
+
+// Returns where each byte of its text is written, in the file that it was read from.
+pub fn Translation.spans(self, file: Str) -> List<Span> {
+  var input = scan.new(file[@start..]), spans = List<Span>()
+  read_pieces(edit input, (piece, place) => {
+    for index in 0..piece.size {
+      start = @start + place.start + index
+      spans.push(Span { start, end: if piece.size == 1 { @start + place.end } else { start + 1 } })
     }
+  }) catch _ {
+    panic("this file has been read before")
   }
 
-  bytes.into_text() else fail input.error_at(start, "this string's escapes aren't UTF-8")
+  spans
 }
 
 // Consumes what follows a #. As in gettext, a backslash at the end of a line joins the next to it.
@@ -134,7 +161,8 @@ fn read_field(edit input: Scanner, keyword: Str) -> Text? {
 fn read_translation(edit input: Scanner, lines: scan.LineIndex, keyword: Str) -> Translation? {
   _ = input.skip_to_token()
   line = lines.line_at(input.offset())
-  Translation { keyword, line, text: try read_field(edit input, keyword) }
+  start = input.offset() + keyword.size
+  Translation { keyword, line, start, text: try read_field(edit input, keyword) }
 }
 
 fn read_entry(edit input: Scanner, lines: scan.LineIndex, flags: [List<Text>]) -> Entry {
@@ -162,9 +190,9 @@ fn read_entry(edit input: Scanner, lines: scan.LineIndex, flags: [List<Text>]) -
 }
 
 pub fn parse(file: Str) -> List<Entry> {
-  text = file.trim_prefix("\u{feff}")
-  lines = scan.LineIndex.new(text)
-  var input = scan.new(text), entries = List<Entry>()
+  lines = scan.LineIndex.new(file)
+  var input = scan.new(file), entries = List<Entry>()
+  _ = input.eat("\u{feff}")
   loop {
     flags = read_flags(edit input)
     if input.is_at_end() { return entries }

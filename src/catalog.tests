@@ -20,7 +20,8 @@ fn only_entry(text: Str) -> Entry {
 }
 
 test "a catalog is read, with either line ending and a byte-order mark" {
-  entries = parse(each("", "\u{feff}") + sample.replace("\n", each("\n", "\r\n")))
+  file = each("", "\u{feff}") + sample.replace("\n", each("\n", "\r\n"))
+  entries = parse(file)
   expect entries.map(entry => entry.is_header()) == [true, false]
   expect entries[1] == Entry {
     flags: ["fuzzy", "c-format"],
@@ -29,8 +30,18 @@ test "a catalog is read, with either line ending and a byte-order mark" {
     singular: "%d file",
     plural: "%d files",
     translations: [
-      Translation { keyword: "msgstr[0]", line: 11, text: "%d Datei" },
-      Translation { keyword: "msgstr[1]", line: 12, text: "%d Dateien" },
+      Translation {
+        keyword: "msgstr[0]",
+        line: 11,
+        start: file.cut_text(` "%d Datei"`).0.size,
+        text: "%d Datei",
+      },
+      Translation {
+        keyword: "msgstr[1]",
+        line: 12,
+        start: file.cut_text("[1]").0.size + 3,
+        text: "%d Dateien",
+      },
     ],
   }
 }
@@ -40,6 +51,13 @@ expect parse("") == []
 test "an escape can't hide a placeholder" {
   expect only_entry(`msgid "\045s \x25" "d \303\2441 \t\"\\" msgstr ""`).singular
     == "%s %d ä1 \t\"\\"
+}
+
+test "each byte of a translation is found in the file" {
+  file = each("", "\u{feff}") + `msgid "ö" msgstr "" "a\045" "\x25s\n"` + "\r\n" + `"bc\45" # "d"`
+  spans = only_entry(file).translations[0].spans(file)
+  expect spans.map(span => Text(file[span.start..span.end]))
+    == ["a", `\045`, `\x25`, "s", `\n`, "b", "c", `\45`]
 }
 
 test "only a flag for something else excuses an entry" {
