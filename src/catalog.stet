@@ -200,6 +200,15 @@ pub fn parse(file: Str) -> List<Entry> {
   }
 }
 
+// A file's text, and what it says.
+pub type Catalog { pub readonly text: Text, pub readonly entries: List<Entry> }
+  claim parse(@text) returns entries and entries == @entries
+
+pub fn Catalog.new(take text: Text) -> Catalog {
+  entries = parse(text)
+  Catalog { text, entries }
+}
+
 // Writes text as a PO string that's safe to show in a terminal, and reads back exactly.
 pub fn quote(text: Str) -> Text {
   var quoted = "\""
