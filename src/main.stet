@@ -1,16 +1,21 @@
-// placeholders [--quiet] FILE...
+// placeholders [--quiet] [--fix] FILE...
 //
 // Checks the translations in gettext PO files, and prints a report on each file.
 import cli
+import file_changes { Snapshot }
 import io
+import printf
 import system
-import ./catalog { Entry }
+import ./catalog { Catalog, Entry }
+import ./fixes
 import ./report { Report }
+import ./rewrite
 
 // Checks the translations in PO files for placeholders that would crash or garble a program.
 data Options {
   files: Files,
   quiet: Bool,  // show only the translations that fail
+  fix: Bool,    // write the repairs into the files
 }
 
 type Files = List<cli.File> where it.size > 0, "name at least one PO file"
@@ -20,48 +25,69 @@ Options is cli.Cli { files as "FILE", quiet as "-q --quiet" }
 // A run's exit code is the highest of its files'.
 const all_passed: u8 = 0
 const some_failed: u8 = 1
-const unreadable_file: u8 = 2
+const bad_file: u8 = 2
 const lost_output: u8 = 3
 
 type BadFile { message: Text }
 
-fn read_catalog(file: cli.File) -> List<Entry> {
+fn read_catalog(file: cli.File) -> Catalog {
   claim if succeeds {
-    any io.read_text(path, _) returned text {
-      path == file.path() and catalog.parse(text) returns entries and entries == result
-    }
+    any io.read_text(path, _) returned text { path == file.path() and text == result.text }
   }
 
   text = io.read_text(file.path()) catch e { fail BadFile { message: e.unquoted() } }
-  catalog.parse(text) catch e {
+  Catalog.new(text) catch e {
     fail BadFile { message: "{file.text()}:{e.line}: {e.message}" }
   }
 }
 
-// Whether the file was read, and none of its translations has a wrong type or has lost its text.
-spec fn is_cleared(file: cli.File) -> Bool {
-  any read_catalog(asked) returned entries { asked == file and report.all_are_intact(entries) }
+fn save_catalog(file: cli.File, source: Catalog, changed: Catalog) {
+  snapshot = Snapshot { bytes: copy source.text.bytes }
+  snapshot.replace_if_unchanged(file.path(), changed.text) catch e {
+    fail BadFile { message: "{e.unquoted()}; nothing was saved" }
+  }
 }
 
-fn check_file(file: cli.File, is_quiet: Bool) -> u8 {
-  claim if succeeds { result <= 2 and (result == 2) == (read_catalog failed _) }
+// Returns the entries that the file holds once any fixes have been saved.
+fn final_entries(file: cli.File, should_fix: Bool) -> List<Entry> {
+  source = read_catalog(file)
+  if not should_fix { return source.entries }
+
+  changes = fixes.find(source.entries)
+  if changes.is_empty() { return source.entries }
+
+  changed = rewrite.apply(source, changes)
+  save_catalog(file, source, changed)
+  io.write_stdout(fixes.listing(printf.replace_control_chars(file.text()), changes))
+  changed.entries
+}
+
+// Whether the file was read, and none of its translations has a wrong type or has lost its text.
+spec fn is_cleared(file: cli.File) -> Bool {
+  any final_entries(asked, _) returned entries { asked == file and report.all_are_intact(entries) }
+}
+
+fn check_file(file: cli.File, is_quiet: Bool, should_fix: Bool) -> u8 {
+  claim if succeeds { result <= 2 and (result == 2) == (final_entries failed _) }
 
   // The code is that of the report on this file's entries, and that report was printed.
   claim if succeeds and result != 2 {
-    any read_catalog(asked) returned entries {
+    any final_entries(asked, _) returned entries {
       asked == file
         and any Report.new(_, checked, _) returned findings {
           checked == entries
             and result == Int(findings.failed > 0)
-            and io.printed() == findings.text()
+            and (should_fix or io.printed() == findings.text())
+            and io.printed() is some(out)
+            and out.ends_with(findings.text())
         }
     }
   }
 
   claim if succeeds and result == 0 { is_cleared(file) }
 
-  entries = read_catalog(file) catch e {
-    return io.report(unreadable_file, "placeholders: {system.unquoted_line(e.message)}")
+  entries = final_entries(file, should_fix) catch BadFile(e) {
+    return io.report(bad_file, "placeholders: {system.unquoted_line(e.message)}")
   }
 
   findings = Report.new(file.text(), entries, is_quiet)
@@ -69,18 +95,18 @@ fn check_file(file: cli.File, is_quiet: Bool) -> u8 {
   if findings.failed > 0 { some_failed } else { all_passed }
 }
 
-fn check_files(files: Files, is_quiet: Bool) -> u8 {
+fn check_files(files: Files, is_quiet: Bool, should_fix: Bool) -> u8 {
   // The code is 0 only if every file is cleared.
   claim result != 0 or every file in files { is_cleared(file) }
 
   // It's the highest of the files' codes, unless the report was lost.
   claim (result == 3) == (check_file failed _)
-  claim every check_file(_, _) returned code { code <= result }
-  claim result == 3 or any check_file(_, _) returned code { code == result }
+  claim every check_file(_, _, _) returned code { code <= result }
+  claim result == 3 or any check_file(_, _, _) returned code { code == result }
 
   var exit_code = all_passed
   for file in files {
-    file_code = check_file(file, is_quiet) catch e {
+    file_code = check_file(file, is_quiet, should_fix) catch e {
       return io.report(lost_output, "placeholders: the report is incomplete: {e}")
     }
 
@@ -94,9 +120,9 @@ fn main() -> u8 {
   // The exit code is that of checking the files that were named.
   claim cli.read<Options> called
   claim after cli.read<Options>(_, _, _, _, _) returned options {
-    any check_files(files, _) returned code { files == options.files and code == result }
+    any check_files(files, _, _) returned code { files == options.files and code == result }
   }
 
   options = cli.read<Options>("placeholders") catch e { return cli.report(e) }
-  check_files(options.files, options.quiet)
+  check_files(options.files, options.quiet, options.fix)
 }

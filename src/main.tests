@@ -1,5 +1,5 @@
 // These tests run the real main on a simulated machine, with the real C library.
-import server/scenarios { CommandResult, run_command, start_command, write_file }
+import server/scenarios { CommandResult, read_file, run_command, start_command, write_file }
 
 const good = """
   msgid ""
@@ -595,5 +595,196 @@ test "a faulty original is the error shown for an empty form too" with scenarios
     heading = "de.po:1: error: in the original, it reads argument 1 as both an int and a string"
     expect outcome.exit_code == 1
     expect outcome.stdout.lines().filter(line => line.starts_with("de.po:1:")) == [heading, heading]
+  })
+}
+
+const three_messages = """
+  #, c-format
+  msgid "Found %d files in %s"
+  msgstr "Im Ordner %s wurden %d Dateien gefunden"
+
+  #, c-format
+  msgid "Copied %d files from %s to %s"
+  msgstr "Nach %s wurden %d Dateien von %s kopiert"
+
+  #, c-format
+  msgid "Open %s"
+  msgstr "%s öffnen"
+
+  """
+
+test "--fix writes the repairs, and leaves a choice open" with scenarios {
+  stdout = """
+    de.po:3: fixed: "Im Ordner %2$s wurden %1$d Dateien gefunden"
+
+    de.po:7: error: it reads argument 1 as a string, but the program passes an int
+    de.po:7: warning: nothing shows which argument goes with "%s" and "%s"; choose by writing 2$ or 3$ after the %
+      original:    "Copied %d files from %s to %s"
+      translation: "Nach %s wurden %d Dateien von %s kopiert"
+      arguments:   "Copied %1$d files from %2$s to %3$s"
+
+    de.po: 2 passed, 1 failed
+
+    """
+  with_tool(() => {
+    write_file("de.po", three_messages)
+    expect run_command("--fix de.po", input: "3 2\n") == CommandResult { exit_code: 1, stdout }
+    expect read_file("de.po")
+      == three_messages.replace("%s wurden %d Dateien g", "%2$s wurden %1$d Dateien g")
+  })
+}
+
+test "without an option, the file stays as it is" with scenarios {
+  with_tool(() => {
+    expect run_on(three_messages).exit_code == 1
+    expect read_file("de.po") == three_messages
+  })
+}
+
+test "--fix changes nothing but the numbers, and then has nothing more to do" with scenarios {
+  lines = """
+    # 50%s so lassen
+    #, fuzzy, c-format
+    msgid "%d links in %s\\n"
+    msgstr ""
+    "In %"
+    "s sind \\045d Links\\n"
+
+    #, c-format
+    msgid "%d file in %s"
+    msgid_plural "%d files in %s"
+    msgstr[0] "In %s: %d Datei"
+    msgstr[1] "In %1$s: %1$d Dateien"
+
+    #, python-format
+    msgid "%d of %s"
+    msgstr "%s: %d"
+
+    #~ msgid "%d in %s"
+    #~ msgstr "%s hat %d"
+
+    #, c-format
+    msgid "%d bytes of tag %.4s"
+    msgstr "Tag %s: %d Bytes"
+
+    """
+  stdout = """
+    de.po:4: fixed: "In %2$s sind %1$d Links\\n"
+    de.po:11: fixed: "In %2$s: %1$d Datei"
+    de.po:12: fixed: "In %2$s: %1$d Dateien"
+    de.po:23: fixed: "Tag %2$s: %1$d Bytes"
+
+    de.po:23: warning: "%2$s" reads past the original's limit of 4, which is safe only if the program's string has an end marker
+      original:    "%d bytes of tag %.4s"
+      translation: "Tag %2$s: %1$d Bytes"
+
+    de.po: 4 passed (1 with warnings), 0 failed, 1 skipped as not printf formats
+
+    """
+  contents = "\u{feff}" + lines.replace("\n", "\r\n")
+  saved = contents
+    .replace(`"In %"`, `"In %2$"`)
+    .replace(`\045d`, `\0451$d`)
+    .replace("In %s: %d", "In %2$s: %1$d")
+    .replace("In %1$s", "In %2$s")
+    .replace("Tag %s: %d", "Tag %2$s: %1$d")
+  with_tool(() => {
+    write_file("de.po", contents)
+    expect run_command("--fix de.po") == CommandResult { stdout }
+    expect read_file("de.po") == saved
+
+    expect run_command("--fix de.po") == CommandResult { stdout: stdout.cut_text("\n\n").1 else "" }
+    expect read_file("de.po") == saved
+  })
+}
+
+test "a damaged catalog isn't written, and the other files go on" with scenarios {
+  damaged = "#, c-format\n" + pair("%d files in %s", "In %s: %d Dateien") + "\nmsgid \"Open\n"
+  with_tool(() => {
+    write_file("de.po", damaged)
+    write_file("fr.po", "#, c-format\n" + pair("%d files in %s", "Dans %s : %d fichiers"))
+    expect run_command("--fix de.po fr.po") == CommandResult {
+      exit_code: 2,
+      stdout: "fr.po:3: fixed: \"Dans %2$s : %1$d fichiers\"\n\nfr.po: 1 passed, 0 failed\n",
+      stderr: "placeholders: de.po:5: this string has no closing quote\n",
+    }
+
+    expect read_file("de.po") == damaged
+    expect read_file("fr.po")
+      == "#, c-format\n" + pair("%d files in %s", "Dans %2$s : %1$d fichiers")
+  })
+}
+
+table Source | text: Str {
+  distinct   | "%d in %s"
+  twins      | "%d: %s, %s"
+  letters    | "%u at %x"
+  repeated   | "%1$s %2$d %1$s"
+  starred    | "%.*s %d"
+  macro      | "%jd in %s"
+  faulty     | "%d in %s %"
+}
+
+table Token | text: Str {
+  number    | "%d"
+  name      | "%s"
+  first     | "%1$s"
+  second    | "%2$d"
+  address   | "%x %u"
+  starred   | "%.*s"
+  macro     | "%<PRIdMAX>"
+}
+
+type Tokens = List<Token> where it.size <= 3
+data Draft { preamble: Preamble, source: Source, is_plural: Bool, tokens: Tokens }
+type Drafts = List<Draft> where it.size <= 12
+
+// Each translation is the last thing on its line.
+fn draft_catalog(drafts: [Draft]) -> Text {
+  drafts
+    .map(draft => {
+      text = draft.tokens.map(token => Text(token.text)).join(" ")
+      entry = if draft.is_plural {
+        "msgid \"one\" msgid_plural \"{draft.source.text}\"\nmsgstr[0] \"{text}\"\n"
+      } else {
+        pair(draft.source.text, text)
+      }
+
+      "{draft.preamble.text}{entry}"
+    })
+    .join("")
+}
+
+// Returns the catalog with the text of each `fixed` line pasted in by hand.
+fn with_pasted(contents: Str, fixed_lines: [Text]) -> Text {
+  var lines = contents.split('\n').map(line => Text(line))
+  for fixed in fixed_lines {
+    (number, some(text)) =
+      fixed.trim_prefix("de.po:").cut_text(": fixed: ") else panic("a fixed line")
+    edit line = lines[(number.to_int() else panic("a line number")) - 1]
+    line = "{line.cut(' ').0} {text}"
+  }
+
+  lines.join("\n")
+}
+
+test "--fix does what pasting each of the report's repairs would" (drafts: Drafts) with scenarios {
+  contents = draft_catalog(drafts)
+  with_tool(() => {
+    var place = "", fixed_lines = List<Text>()
+    for line in run_on(contents).stdout.lines() {
+      if line.cut_text(": error: ") is (start, some(_)) { place = start }
+      if line.strip_prefix("  repair:      ") is some(text) {
+        fixed_lines.push("{place}: fixed: {text}")
+      }
+    }
+
+    outcome = run_command("--fix de.po")
+    expect read_file("de.po") == with_pasted(contents, fixed_lines)
+
+    later = run_command("de.po")
+    listed = if fixed_lines.is_empty() { "" } else { fixed_lines.join("\n") + "\n\n" }
+    expect outcome == CommandResult { exit_code: later.exit_code, stdout: listed + later.stdout }
+    expect run_command("--fix de.po") == later
   })
 }

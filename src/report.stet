@@ -79,7 +79,7 @@ fn original_text(entry: Entry) -> Str {
   if entry.plural is some(plural) { plural } else { entry.singular }
 }
 
-fn parse_original(entry: Entry) -> Original {
+pub fn parse_original(entry: Entry) -> Original {
   claim fails
     == (compare.parse_message failed _ or Original.new failed _ or Original.of_plural failed _)
   claim if succeeds {
@@ -101,7 +101,7 @@ fn check_filled(translation: Translation) {
   if translation.text.is_empty() { fail Fault.empty_form }
 }
 
-fn parse_translation(entry: Entry, translation: Translation) -> Message {
+pub fn parse_translation(entry: Entry, translation: Translation) -> Message {
   check_filled(translation)
   translated = compare.parse_message(translation.text)
   macros.check(entry, translated.format)
