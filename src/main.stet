@@ -41,10 +41,33 @@ fn read_catalog(file: cli.File) -> Catalog {
   }
 }
 
+// A pipe can't be read a second time, and has no editor to change it.
+fn has_changed(file: cli.File, source: Catalog) -> Bool {
+  stat = io.stat(file.path()) else return true
+  stat.kind is :file and io.read(file.path()) != source.text.bytes
+}
+
+// Fails with `changed` unless the file still holds `from`.
+fn replace_catalog(file: cli.File, from: Catalog, to: Catalog) {
+  Snapshot { bytes: copy from.text.bytes }.replace_if_unchanged(file.path(), to.text)
+}
+
+// The disk can fail a save once the new file is in place. Returns false if that may have been left.
+fn undo_save(file: cli.File, source: Catalog, changed: Catalog) -> Bool {
+  {
+    if has_changed(file, source) { replace_catalog(file, changed, source) }
+  } catch _ {
+    return false
+  }
+
+  true
+}
+
 fn save_catalog(file: cli.File, source: Catalog, changed: Catalog) {
-  snapshot = Snapshot { bytes: copy source.text.bytes }
-  snapshot.replace_if_unchanged(file.path(), changed.text) catch e {
-    fail BadFile { message: "{e.unquoted()}; nothing was saved" }
+  replace_catalog(file, source, changed) catch e {
+    is_as_it_was = e.reason is :changed | :invalid or undo_save(file, source, changed)
+    outcome = if is_as_it_was { "nothing was saved" } else { "it may hold the new numbers anyway" }
+    fail BadFile { message: "{e.unquoted()}; {outcome}" }
   }
 }
 

@@ -1,5 +1,8 @@
 // These tests run the real main on a simulated machine, with the real C library.
-import server/scenarios { CommandResult, read_file, run_command, start_command, write_file }
+import sim
+import server/scenarios {
+  CommandResult, main_host, read_file, run_command, start_command, write_file,
+}
 
 const good = """
   msgid ""
@@ -786,5 +789,79 @@ test "--fix does what pasting each of the report's repairs would" (drafts: Draft
     listed = if fixed_lines.is_empty() { "" } else { fixed_lines.join("\n") + "\n\n" }
     expect outcome == CommandResult { exit_code: later.exit_code, stdout: listed + later.stdout }
     expect run_command("--fix de.po") == later
+  })
+}
+
+const moved = "msgid \"%d in %s\"\nmsgstr \"%s: %d\"\n"
+const mended = "msgid \"%d in %s\"\nmsgstr \"%2$s: %1$d\"\n"
+const mended_output = "de.po:2: fixed: \"%2$s: %1$d\"\n\nde.po: 1 passed, 0 failed\n"
+
+test "a file that can't be saved gets no report, and the other files go on" with scenarios {
+  with_tool(() => {
+    write_file("de.po", moved)
+    main_host().edit_disk(disk => { disk.free_bytes = 0 })
+    expect run_command("--fix de.po good.po") == CommandResult {
+      exit_code: 2,
+      stdout: good_summary,
+      stderr: "placeholders: de.po: the disk is full; nothing was saved\n",
+    }
+
+    expect read_file("de.po") == moved
+  })
+}
+
+test "a file with nothing to change isn't written" with scenarios {
+  with_tool(() => {
+    before = main_host().edit_disk(disk => disk.changes_tried)
+    expect run_command("--fix good.po") == CommandResult { stdout: good_summary }
+    expect main_host().edit_disk(disk => disk.changes_tried) == before
+  })
+}
+
+test "whichever step of a save fails, it's reported as fixed just if it was changed"
+    with scenarios {
+  step = each(0..=20)
+  with_tool(() => {
+    write_file("de.po", moved)
+    main_host().edit_disk(disk => { disk.failing_changes = [step] })
+    outcome = run_command("--fix de.po")
+    if read_file("de.po") == moved {
+      expect outcome.exit_code == 2 and outcome.stdout == ""
+      expect outcome.stderr.ends_with("; nothing was saved\n")
+    } else {
+      expect read_file("de.po") == mended
+      expect outcome.exit_code == 0 and outcome.stdout == mended_output
+    }
+
+    if step == 20 { expect outcome.stderr == "" }  // So no step was left out.
+  })
+}
+
+test "if a failed save can't be undone either, she's told" with scenarios {
+  with_tool(() => {
+    write_file("de.po", moved)
+    main_host().edit_disk(disk => { disk.syncs_before_failure = 1 })
+    expect run_command("--fix de.po") == CommandResult {
+      exit_code: 2,
+      stderr: "placeholders: de.po: the system reported an error; it may hold the new numbers anyway\n",
+    }
+
+    expect read_file("de.po") == mended
+  })
+}
+
+test "a file is saved whole or not at all" with scenarios {
+  with_tool(() => {
+    write_file("de.po", moved + moved)
+
+    // A second run may find nothing to write. If the power then fails, she has her old file back.
+    scenarios.check_all_or_nothing("--fix de.po", second_run_lasts: false)
+  })
+}
+
+test "of two runs at once, one saves the file and the other gives way" with scenarios {
+  with_tool(() => {
+    write_file("de.po", moved)
+    scenarios.check_concurrent("--fix de.po", "--fix de.po", busy: ["changed"])
   })
 }
