@@ -7,7 +7,7 @@ import ./review
 import ./wording
 
 // Numbers each placeholder as its match says. Returns none if that would take a guess.
-fn propose(translation: Message, matches: [Match]) -> Text? {
+pub fn propose(translation: Message, matches: [Match]) -> Text? {
   claim (result is not none) == every group in matches { group.candidates.size == 1 }
 
   if not matches.all(group => group.is_certain()) { return none }
@@ -18,6 +18,20 @@ fn propose(translation: Message, matches: [Match]) -> Text? {
   }
 
   translation.format.spelling(position => bindings.get(position) else panic("each has a match"))
+}
+
+// A proposal goes through the scan and the C library like any translation.
+pub fn read_proposal(translation: Message, text: Str) -> Message {
+  proposal = compare.parse_message(text)
+  if not wording.differs_only_in_numbers(proposal.text, translation.text) {
+    panic("numbering changed the wording")
+  }
+
+  if proposal.format.without_numbers() != translation.format.without_numbers() {
+    panic("numbering changed how the placeholders are read")
+  }
+
+  proposal
 }
 
 // Returns the translation with numbers that mend it, or none if numbers alone can't.
@@ -56,15 +70,6 @@ pub fn suggest(original: Original, translation: Message) -> Message? {
   sources = original.message.format.placeholders
   matches = try matching.find_matches(sources, translation.format.placeholders)
 
-  // The proposal goes through the scan, the C library and the comparison like any translation.
-  repair = Message.parse(try propose(translation, matches)) catch _ { return none }
-  if not wording.differs_only_in_numbers(repair.text, translation.text) {
-    panic("numbering changed the wording")
-  }
-
-  if repair.format.without_numbers() != translation.format.without_numbers() {
-    panic("numbering changed how the placeholders are read")
-  }
-
+  repair = read_proposal(translation, try propose(translation, matches)) catch _ { return none }
   if review.review(original, repair).fault is none { repair } else { none }
 }

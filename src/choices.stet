@@ -1,0 +1,96 @@
+// Works out what to ask where a choice is the translator's, and what her answer makes of the text.
+import ./compare { Fault, Original }
+import ./matching { Match }
+import ./messages { Message }
+import ./repairs
+import ./review
+
+// A placeholder that she has to number, and the index of its match.
+pub data Choice { position: Size, group: Size }
+
+// `listed` is in her word order.
+pub data Question { matches: List<Match>, listed: List<Choice> }
+
+pub type Refusal = not_offered | fails_check(Fault)
+
+// Whether an argument's number is enough to pick one of its candidates, stars and all.
+fn has_distinct_values(group: Match) -> Bool {
+  Set.of(group.candidates.map(binding => binding.value)).size == group.candidates.size
+}
+
+// Returns none if there's nothing to choose, or if a number couldn't settle it.
+pub fn question(original: Original, translation: Message) -> Question? {
+  sources = original.message.format.placeholders
+  matches = try matching.find_matches(sources, translation.format.placeholders)
+
+  var listed = List<Choice>()
+  for index, group in matches {
+    if group.is_certain() { continue }
+    if not has_distinct_values(group) { return none }
+    for position in group.positions { listed.push(Choice { position, group: index }) }
+  }
+
+  if listed.is_empty() { return none }
+  Question { matches, listed: listed.sorted_by(choice => choice.position) }
+}
+
+// Gives each listed placeholder the lowest of its choices that no earlier one took.
+fn Question.lowest_numbers(self) -> List<Int>? {
+  var numbers = List<Int>(), taken = Set<Int>()
+  for choice in @listed {
+    offered = @matches[choice.group].candidates.map(binding => Int(binding.value))
+    number = try offered.filter(argument => not taken.has(argument)).min()
+    taken.add(number)
+    numbers.push(number)
+  }
+
+  numbers
+}
+
+// Returns the numbers that a line stands for, or none if it isn't an answer.
+pub fn Question.numbers_in(self, line: [u8]) -> List<Int>? {
+  if line.trim() == "=".bytes { return @lowest_numbers() }
+
+  var numbers = List<Int>()
+  for word in line.words() { numbers.push(try Int.of(try word.parse_digits(10))) }
+  numbers
+}
+
+// Returns the matches with each choice made, or none unless each number is one that's offered.
+fn Question.settled_by(self, numbers: [Int]) -> List<Match>? {
+  if numbers.size != @listed.size { return none }
+
+  var settled = @matches.filter(group => group.is_certain())
+  for index, choice in @listed {
+    candidates = @matches[choice.group].candidates
+    chosen = try candidates.first_where(binding => binding.value == numbers[index])
+    settled.push(Match { positions: [choice.position], candidates: [chosen] })
+  }
+
+  settled
+}
+
+// Whether each listed placeholder has the number that she gave it.
+fn Question.is_answered(self, numbered: Message, numbers: [Int]) -> Bool {
+  for index, choice in @listed {
+    value = numbered.format.placeholders[choice.position].value
+    if not value.is_numbered or value.argument != numbers[index] { return false }
+  }
+
+  true
+}
+
+// Returns the translation as her line numbers it, or fails with a Refusal.
+pub fn Question.answer(self, original: Original, translation: Message, line: [u8]) -> Message {
+  numbers = @numbers_in(line) else fail Refusal.not_offered
+  matches = @settled_by(numbers) else fail Refusal.not_offered
+  text = repairs.propose(translation, matches) else panic("each choice has been made")
+
+  numbered = repairs.read_proposal(translation, text) catch fault {
+    fail Refusal.fails_check(fault)
+  }
+
+  if not @is_answered(numbered, numbers) { panic("numbering changed her answer") }
+  if review.review(original, numbered).fault is some(fault) { fail Refusal.fails_check(fault) }
+  numbered
+}
