@@ -1,5 +1,6 @@
 // Puts each finding into a translator's words.
 import ./catalog { quote }
+import ./choices { Refusal }
 import ./compare { Fault }
 import ./formats { Malformed }
 import ./messages { Unreadable, max_arguments }
@@ -75,10 +76,12 @@ fn list_of(items: [Text], conjunction: Str) -> Text {
   "{items[..items.size - 1].join(", ")} {conjunction} {items[items.size - 1]}"
 }
 
+fn list_placeholders(written: [Text]) -> Text { list_of(written.map(text => quote(text)), "and") }
+
 pub fn describe_warning(warning: Warning) -> Text {
   match warning {
     :ambiguous(written, arguments) => {
-      placeholders = list_of(written.map(text => quote(text)), "and")
+      placeholders = list_placeholders(written)
       choices = list_of(arguments.map(argument => "{argument}$"), "or")
       stars = if written.any(text => text.has('*')) {
         ", and its own number after each *"
@@ -98,3 +101,17 @@ pub fn describe_warning(warning: Warning) -> Text {
     }
   }
 }
+
+pub fn describe_question(written: [Text]) -> Text {
+  "which arguments go with {list_placeholders(written)}?"
+}
+
+pub fn describe_refusal(refusal: Refusal) -> Text {
+  match refusal {
+    :not_offered => "give each placeholder one of its arguments"
+    :fails_check(fault) => describe_fault(fault)
+  }
+}
+
+// Returns one of the lines below a heading.
+pub fn detail(label: Str, text: Str) -> Text { "  {"{label}:".pad_end(13)}{text}\n" }

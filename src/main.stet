@@ -1,4 +1,4 @@
-// placeholders [--quiet] [--fix] FILE...
+// placeholders [--quiet] [--fix] [--ask] FILE...
 //
 // Checks the translations in gettext PO files, and prints a report on each file.
 import cli
@@ -7,7 +7,7 @@ import io
 import printf
 import system
 import ./catalog { Catalog, Entry }
-import ./fixes
+import ./fixes { Mode }
 import ./report { Report }
 import ./rewrite
 
@@ -16,11 +16,16 @@ data Options {
   files: Files,
   quiet: Bool,  // show only the translations that fail
   fix: Bool,    // write the repairs into the files
+  ask: Bool,    // do that, and also ask where the choice is yours
 }
 
 type Files = List<cli.File> where it.size > 0, "name at least one PO file"
 
 Options is cli.Cli { files as "FILE", quiet as "-q --quiet" }
+
+fn Options.mode(self) -> Mode {
+  if @ask { :ask } else if @fix { :fix } else { :check }
+}
 
 // A run's exit code is the highest of its files'.
 const all_passed: u8 = 0
@@ -71,17 +76,30 @@ fn save_catalog(file: cli.File, source: Catalog, changed: Catalog) {
   }
 }
 
-// Returns the entries that the file holds once any fixes have been saved.
-fn final_entries(file: cli.File, should_fix: Bool) -> List<Entry> {
-  source = read_catalog(file)
-  if not should_fix { return source.entries }
+// If she has edited the file while she was being asked, a report on what was read would mislead.
+fn check_unchanged(file: cli.File, source: Catalog) {
+  {
+    if has_changed(file, source) { fail io.error(file.path(), :changed) }
+  } catch e {
+    fail BadFile { message: "{e.unquoted()}; nothing was saved" }
+  }
+}
 
-  changes = fixes.find(source.entries)
-  if changes.is_empty() { return source.entries }
+// Returns the entries that the file holds once any fixes have been saved.
+fn final_entries(file: cli.File, edit mode: Mode) -> List<Entry> {
+  source = read_catalog(file)
+  if mode is :check { return source.entries }
+
+  file_name = printf.replace_control_chars(file.text())
+  changes = fixes.find(file_name, source.entries, edit mode)
+  if changes.is_empty() {
+    check_unchanged(file, source)
+    return source.entries
+  }
 
   changed = rewrite.apply(source, changes)
   save_catalog(file, source, changed)
-  io.write_stdout(fixes.listing(printf.replace_control_chars(file.text()), changes))
+  io.write_stdout(fixes.listing(file_name, changes))
   changed.entries
 }
 
@@ -90,7 +108,7 @@ spec fn is_cleared(file: cli.File) -> Bool {
   any final_entries(asked, _) returned entries { asked == file and report.all_are_intact(entries) }
 }
 
-fn check_file(file: cli.File, is_quiet: Bool, should_fix: Bool) -> u8 {
+fn check_file(file: cli.File, is_quiet: Bool, edit mode: Mode) -> u8 {
   claim if succeeds { result <= 2 and (result == 2) == (final_entries failed _) }
 
   // The code is that of the report on this file's entries, and that report was printed.
@@ -100,7 +118,7 @@ fn check_file(file: cli.File, is_quiet: Bool, should_fix: Bool) -> u8 {
         and any Report.new(_, checked, _) returned findings {
           checked == entries
             and result == Int(findings.failed > 0)
-            and (should_fix or io.printed() == findings.text())
+            and (old mode is not :check or io.printed() == findings.text())
             and io.printed() is some(out)
             and out.ends_with(findings.text())
         }
@@ -109,7 +127,7 @@ fn check_file(file: cli.File, is_quiet: Bool, should_fix: Bool) -> u8 {
 
   claim if succeeds and result == 0 { is_cleared(file) }
 
-  entries = final_entries(file, should_fix) catch BadFile(e) {
+  entries = final_entries(file, edit mode) catch BadFile(e) {
     return io.report(bad_file, "placeholders: {system.unquoted_line(e.message)}")
   }
 
@@ -118,7 +136,7 @@ fn check_file(file: cli.File, is_quiet: Bool, should_fix: Bool) -> u8 {
   if findings.failed > 0 { some_failed } else { all_passed }
 }
 
-fn check_files(files: Files, is_quiet: Bool, should_fix: Bool) -> u8 {
+fn check_files(files: Files, is_quiet: Bool, first_mode: Mode) -> u8 {
   // The code is 0 only if every file is cleared.
   claim result != 0 or every file in files { is_cleared(file) }
 
@@ -127,9 +145,9 @@ fn check_files(files: Files, is_quiet: Bool, should_fix: Bool) -> u8 {
   claim every check_file(_, _, _) returned code { code <= result }
   claim result == 3 or any check_file(_, _, _) returned code { code == result }
 
-  var exit_code = all_passed
+  var exit_code = all_passed, mode = first_mode
   for file in files {
-    file_code = check_file(file, is_quiet, should_fix) catch e {
+    file_code = check_file(file, is_quiet, edit mode) catch e {
       return io.report(lost_output, "placeholders: the report is incomplete: {e}")
     }
 
@@ -147,5 +165,5 @@ fn main() -> u8 {
   }
 
   options = cli.read<Options>("placeholders") catch e { return cli.report(e) }
-  check_files(options.files, options.quiet, options.fix)
+  check_files(options.files, options.quiet, options.mode())
 }

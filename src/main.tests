@@ -865,3 +865,167 @@ test "of two runs at once, one saves the file and the other gives way" with scen
     scenarios.check_concurrent("--fix de.po", "--fix de.po", busy: ["changed"])
   })
 }
+
+test "--ask settles what --fix left open, and then has nothing to ask" with scenarios {
+  stdout = """
+    de.po:7: which arguments go with "%s" and "%s"?
+      arguments:   "Copied %1$d files from %2$s to %3$s"
+      translation: "Nach %s wurden %d Dateien von %s kopiert"
+
+    de.po:7: fixed: "Nach %3$s wurden %1$d Dateien von %2$s kopiert"
+
+    de.po: 3 passed, 0 failed
+
+    """
+  with_tool(() => {
+    write_file("de.po", three_messages)
+    _ = run_command("--fix de.po")
+    expect run_command("--ask de.po", input: "3 2\n") == CommandResult { stdout }
+    expect run_command("--ask --fix de.po")
+      == CommandResult { stdout: "de.po: 3 passed, 0 failed\n" }
+    expect read_file("de.po") == with_pasted(three_messages, [
+      `de.po:3: fixed: "Im Ordner %2$s wurden %1$d Dateien gefunden"`,
+      `de.po:7: fixed: "Nach %3$s wurden %1$d Dateien von %2$s kopiert"`,
+    ])
+  })
+}
+
+// Runs the command on de.po, which then has to hold just the changes that are shown.
+fn run_asking(command: Str, contents: Str, input: Str) -> CommandResult {
+  write_file("de.po", contents)
+  outcome = run_command(command, input)
+  fixed_lines = outcome.stdout.lines().filter(line => line.contains(": fixed: "))
+  expect read_file("de.po") == with_pasted(contents, fixed_lines.map(line => Text(line)))
+  outcome
+}
+
+test "a wrong answer is refused, and another is read" with scenarios {
+  contents = """
+    #, c-format
+    msgctxt "menu"
+    msgid "Move %s to %s in %d steps"
+    msgstr "Nach %s kommt %s in %d Schritten"
+
+    """
+  stdout = """
+    de.po:4: which arguments go with "%s" and "%s"?
+      context:     "menu"
+      arguments:   "Move %1$s to %2$s in %3$d steps"
+      translation: "Nach %s kommt %s in %d Schritten"
+      refused:     give each placeholder one of its arguments
+      refused:     give each placeholder one of its arguments
+      refused:     give each placeholder one of its arguments
+      refused:     give each placeholder one of its arguments
+      refused:     it leaves out argument 2
+
+    de.po:4: fixed: "Nach %2$s kommt %1$s in %3$d Schritten"
+
+    de.po: 1 passed, 0 failed
+
+    """
+  with_tool(() => {
+    expect run_asking("--ask de.po", contents, "2\n2 1 3\n3 1\nja\n1 1\n 2  1 \n")
+      == CommandResult { stdout }
+  })
+}
+
+test "= answers, an empty line skips, and the end of the input ends the questions" with scenarios {
+  contents = """
+    #, c-format
+    msgid "%s has %d, %s has %d"
+    msgstr "%d hat %s, %d hat %s"
+
+    #, c-format
+    msgid "%s or %s"
+    msgstr "%s oder %s"
+
+    #, c-format
+    msgid "%s and %s"
+    msgstr "%s und %s"
+
+    #, c-format
+    msgid "%s with %s"
+    msgstr "%s mit %s"
+
+    #, c-format
+    msgid "%d in %s"
+    msgstr "%s: %d"
+
+    """
+  stdout = """
+    de.po:3: which arguments go with "%d", "%s", "%d" and "%s"?
+      arguments:   "%1$s has %2$d, %3$s has %4$d"
+      translation: "%d hat %s, %d hat %s"
+
+    de.po:7: which arguments go with "%s" and "%s"?
+      arguments:   "%1$s or %2$s"
+      translation: "%s oder %s"
+
+    de.po:11: which arguments go with "%s" and "%s"?
+      arguments:   "%1$s and %2$s"
+      translation: "%s und %s"
+
+    de.po:3: fixed: "%2$d hat %1$s, %4$d hat %3$s"
+    de.po:19: fixed: "%2$s: %1$d"
+
+    de.po: 5 passed (3 with warnings), 0 failed
+
+    """
+  with_tool(() => {
+    expect run_asking("--ask --quiet de.po", contents, "=\n\n") == CommandResult { stdout }
+  })
+}
+
+test "stars follow their values, and a plural's forms are asked about one by one" with scenarios {
+  contents = """
+    #, c-format
+    msgid "%.*s before %.*s"
+    msgstr "%.*s nach %.*s"
+
+    #, c-format
+    msgid "%1$*2$s or %1$*3$s"
+    msgstr "%*s oder %*s"
+
+    #, c-format
+    msgid "%d of %d file"
+    msgid_plural "%d of %d files"
+    msgstr[0] "%d von einer Datei"
+    msgstr[1] "Von %d Dateien %d"
+
+    """
+  stdout = """
+    de.po:3: which arguments go with "%.*s" and "%.*s"?
+      arguments:   "%2$.*1$s before %4$.*3$s"
+      translation: "%.*s nach %.*s"
+
+    de.po:12: which arguments go with "%d"?
+      arguments:   "%1$d of %2$d files"
+      translation: "%d von einer Datei"
+      refused:     it leaves out argument 1
+
+    de.po:13: which arguments go with "%d" and "%d"?
+      arguments:   "%1$d of %2$d files"
+      translation: "Von %d Dateien %d"
+
+    de.po:3: fixed: "%4$.*3$s nach %2$.*1$s"
+    de.po:12: fixed: "%1$d von einer Datei"
+    de.po:13: fixed: "Von %2$d Dateien %1$d"
+
+    de.po:7: error: it reads argument 1 as an int, but the program passes a string
+    de.po:7: warning: nothing shows which argument goes with "%*s" and "%*s"; choose by writing 1$ after the %, and its own number after each *
+      original:    "%1$*2$s or %1$*3$s"
+      translation: "%*s oder %*s"
+      arguments:   "%1$*2$s or %1$*3$s"
+
+    de.po:12: warning: it leaves out argument 2, which is right only if this form is for just one number
+      original:    "%d of %d files"
+      translation: "%1$d von einer Datei"
+
+    de.po: 3 passed (1 with warnings), 1 failed
+
+    """
+  with_tool(() => {
+    expect run_asking("--ask de.po", contents, "4 2\n2\n1\n2 1\n")
+      == CommandResult { exit_code: 1, stdout }
+  })
+}

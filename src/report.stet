@@ -113,7 +113,7 @@ fn Report.add_heading(edit self, translation: Translation, severity: Str, text: 
 }
 
 fn Report.add_detail(edit self, label: Str, text: Str) {
-  @findings.add("  {"{label}:".pad_end(13)}{text}\n")
+  @findings.add(explain.detail(label, text))
 }
 
 fn Report.add_pair(edit self, entry: Entry, translation: Translation) {

@@ -1,0 +1,60 @@
+// Puts a question to the translator, and reads her replies until one settles it.
+import io
+import system
+import ./catalog { Entry, quote }
+import ./choices { Question, Refusal }
+import ./compare { Original }
+import ./explain
+import ./messages { Message }
+
+pub type Reply = answered(Message) | skipped | ended
+
+fn question_text(
+  place: Str,
+  entry: Entry,
+  original: Original,
+  translation: Message,
+  question: Question,
+) -> Text {
+  written = question.listed.map(choice => translation.format.placeholders[choice.position].written)
+  var text = "{place}: {explain.describe_question(written)}\n"
+  if entry.context is some(context) { text.add(explain.detail("context", quote(context))) }
+  text.add(explain.detail("arguments", quote(original.message.format.with_numbers())))
+  text + explain.detail("translation", quote(translation.text))
+}
+
+// Returns none at the end of the input. Her earlier answers are worth saving even if it broke.
+fn read_line() -> List<u8>? {
+  io.read_stdin_line(system.no_limit) catch e {
+    Log.line("placeholders: {system.unquoted_line(e.unquoted())}; no more is asked")
+    none
+  }
+}
+
+fn read_reply(original: Original, translation: Message, question: Question) -> Reply {
+  loop {
+    line = read_line() else return :ended
+    if line.trim().is_empty() { return :skipped }
+
+    numbered = question.answer(original, translation, line) catch Refusal(refusal) {
+      io.write_stdout(explain.detail("refused", explain.describe_refusal(refusal)))
+      continue
+    }
+
+    return :answered(numbered)
+  }
+}
+
+// `place` is the file's name and the line. Nothing is buffered, so she sees what she's answering.
+pub fn ask(
+  place: Str,
+  entry: Entry,
+  original: Original,
+  translation: Message,
+  question: Question,
+) -> Reply {
+  io.write_stdout(question_text(place, entry, original, translation, question))
+  reply = read_reply(original, translation, question)
+  io.write_stdout("\n")
+  reply
+}
