@@ -1,7 +1,7 @@
 // These tests run the real main on a simulated machine, with the real C library.
 import sim
 import server/scenarios {
-  CommandResult, main_host, read_file, run_command, start_command, write_file,
+  CommandResult, becomes_true, main_host, read_file, run_command, start_command, write_file,
 }
 
 const good = """
@@ -1027,5 +1027,90 @@ test "stars follow their values, and a plural's forms are asked about one by one
   with_tool(() => {
     expect run_asking("--ask de.po", contents, "4 2\n2\n1\n2 1\n")
       == CommandResult { exit_code: 1, stdout }
+  })
+}
+
+const twins = "msgid \"%s to %s\"\nmsgstr \"%s, %s\"\n"
+
+fn twins_question(place: Str) -> Text {
+  "{place}: which arguments go with \"%s\" and \"%s\"?\n"
+    + "  arguments:   \"%1$s to %2$s\"\n  translation: \"%s, %s\"\n"
+}
+
+test "answers go on from file to file, and the repairs go on after they end" with scenarios {
+  with_tool(() => {
+    for name in ["a.po", "b.po", "c.po"] { write_file(name, twins + twins + moved) }
+    outcome = run_command("--ask -q a.po b.po c.po", input: " \t\r\n2 1\r\n=")
+    expect outcome.exit_code == 0
+    expect outcome.stdout.lines().filter_map(line => {
+      Text(try line.strip_suffix(`: which arguments go with "%s" and "%s"?`))
+    }) == ["a.po:2", "a.po:4", "b.po:2", "b.po:4"]
+
+    expect read_file("a.po") == twins + pair("%s to %s", "%2$s, %1$s") + mended
+    expect read_file("b.po") == pair("%s to %s", "%1$s, %2$s") + twins + mended
+    expect read_file("c.po") == twins + twins + mended
+  })
+}
+
+test "she sees a question and a refusal before she has to type" with scenarios {
+  with_tool(() => {
+    write_file("de.po", moved + twins)
+    process = start_command("--ask de.po")
+    expect becomes_true(1s, () => process.stdout() == twins_question("de.po:4"))
+
+    process.type_text("1 1\n")
+    expect becomes_true(1s, () => process.stdout().ends_with("it leaves out argument 2\n"))
+    expect read_file("de.po") == moved + twins
+
+    process.type_text("2 1\n")
+    expect process.wait_for_exit(1m) == 0
+  })
+}
+
+test "a file that she edits or removes while she's asked is left as it is" with scenarios {
+  (answer, is_removed) = (each("2 1\n", "\n"), each(false, true))
+  edited: Text? = if is_removed { none } else { twins + pair("%d", "%s") }
+  with_tool(() => {
+    write_file("de.po", twins)
+    process = start_command("--ask de.po good.po")
+    expect becomes_true(1s, () => process.stdout() == twins_question("de.po:2"))
+    if edited is some(text) { write_file("de.po", text) } else { scenarios.remove_file("de.po") }
+
+    process.type_text(answer)
+    expect process.wait_for_exit(1m) == 2
+    expect process.stdout() == twins_question("de.po:2") + "\n" + good_summary
+    expect process.stderr()
+      == "placeholders: de.po: it has changed since it was read; nothing was saved\n"
+    expect read_file("de.po") == edited
+  })
+}
+
+test "nothing is saved if she can't see the question" with scenarios {
+  with_tool(() => {
+    write_file("de.po", moved + twins)
+    process = start_command("--ask de.po", piped_input: "2 1\n")
+    process.close_output()
+    expect process.wait_for_exit(1m) == 3
+    expect read_file("de.po") == moved + twins
+  })
+}
+
+type Typed = List<u8> where it.size <= 20
+
+test "whatever she types, what's written passes and is listed" (drafts: Drafts, typed: Typed)
+    with scenarios {
+  lines = ["=", "", "3 2", "2 3", "2", "3", "2 2", "1 3"]
+  input = typed.map(index => "{lines[Int(index) % lines.size]}\n").join("")
+  with_tool(() => {
+    outcome = run_asking("--ask de.po", draft_catalog(drafts), input)
+    later = run_command("--fix de.po")
+    expect not later.stdout.contains(": fixed: ")
+    expect outcome.exit_code == later.exit_code and outcome.stdout.ends_with(later.stdout)
+
+    for line in outcome.stdout.lines() {
+      (place, some(_)) = line.cut_text(": fixed: ") else continue
+      expect not later.stdout.contains("{place}: error: ")
+      expect not later.stdout.contains("{place}: warning: nothing shows")
+    }
   })
 }
