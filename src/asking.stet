@@ -6,6 +6,8 @@ import ./choices { Question, Refusal }
 import ./compare { Original }
 import ./explain
 import ./messages { Message }
+import ./review
+import ./wording
 
 pub type Reply = answered(Message) | skipped | ended
 
@@ -53,6 +55,26 @@ pub fn ask(
   translation: Message,
   question: Question,
 ) -> Reply {
+  claim before io.read_stdin_line(_) {
+    any question_text(_, _, _, _, _) returned text { io.write_stdout(text) returned _ }
+  }
+
+  // The answer is what a line that she typed makes of this translation.
+  claim if succeeds and result is :answered(numbered) {
+    any Question.answer(asked, source, written, line) returned made {
+      asked == question
+        and source == original
+        and written == translation
+        and made == numbered
+        and any io.read_stdin_line(_) returned some(typed) { typed == line }
+    }
+  }
+
+  claim if succeeds and result is :answered(numbered) {
+    review.review(original, numbered).fault is none
+      and wording.differs_only_in_numbers(numbered.text, translation.text)
+  }
+
   io.write_stdout(question_text(place, entry, original, translation, question))
   reply = read_reply(original, translation, question)
   io.write_stdout("\n")

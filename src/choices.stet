@@ -4,6 +4,7 @@ import ./matching { Match }
 import ./messages { Message }
 import ./repairs
 import ./review
+import ./wording
 
 // A placeholder that she has to number, and the index of its match.
 pub data Choice { position: Size, group: Size }
@@ -20,6 +21,20 @@ fn has_distinct_values(group: Match) -> Bool {
 
 // Returns none if there's nothing to choose, or if a number couldn't settle it.
 pub fn question(original: Original, translation: Message) -> Question? {
+  // She's asked about every placeholder whose match leaves more than one candidate.
+  claim if result is some(asked) {
+    every group in asked.matches {
+      group.candidates.size == 1 or every position in group.positions {
+        any choice in asked.listed { choice.position == position }
+      }
+    }
+  }
+
+  claim if result is some(asked) {
+    matching.find_matches(original.message.format.placeholders, translation.format.placeholders)
+      == asked.matches
+  }
+
   sources = original.message.format.placeholders
   matches = try matching.find_matches(sources, translation.format.placeholders)
 
@@ -82,6 +97,22 @@ fn Question.is_answered(self, numbered: Message, numbers: [Int]) -> Bool {
 
 // Returns the translation as her line numbers it, or fails with a Refusal.
 pub fn Question.answer(self, original: Original, translation: Message, line: [u8]) -> Message {
+  claim if succeeds { review.review(original, result).fault is none }
+  claim if succeeds {
+    wording.differs_only_in_numbers(result.text, translation.text)
+  }
+
+  // Each listed placeholder has the number that she gave it.
+  claim if succeeds {
+    @numbers_in(line) is some(given)
+      and given.size == @listed.size
+      and every index, choice in @listed {
+        result.format.placeholders.get(choice.position) is some(found)
+          and found.value.is_numbered
+          and found.value.argument == given[index]
+      }
+  }
+
   numbers = @numbers_in(line) else fail Refusal.not_offered
   matches = @settled_by(numbers) else fail Refusal.not_offered
   text = repairs.propose(translation, matches) else panic("each choice has been made")

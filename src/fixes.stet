@@ -1,30 +1,55 @@
 // Decides which of a catalog's translations get new numbers.
+import io
 import ./asking
 import ./catalog { Entry, Translation, quote }
 import ./choices
+import ./compare { Original }
+import ./matching
+import ./messages { Message }
 import ./repairs
 import ./report
 import ./review
 import ./rewrite { Change }
+import ./wording
 
 // What the run does before it reports. At the end of the input, `ask` becomes `fix`.
 pub type Mode = check | fix | ask
 
-// Returns the translation's new text, or none if it stays as it is.
-fn new_text(file_name: Str, entry: Entry, form: Translation, edit mode: Mode) -> Text? {
-  // Numbers can't mend these faults, and the report will show them.
-  original = report.parse_original(entry) catch _ { return none }
-  translated = report.parse_translation(entry, form) catch _ { return none }
+// Whether `numbered` passes the check, and is her translation but for its numbers.
+spec fn is_sound(original: Original, translated: Message, numbered: Message) -> Bool {
+  review.review(original, numbered).fault is none
+    and wording.differs_only_in_numbers(numbered.text, translated.text)
+}
+
+// Returns the translation as a repair or her answer numbers it, or none if it stays as it is.
+fn renumber(
+  place: Str,
+  entry: Entry,
+  original: Original,
+  translated: Message,
+  edit mode: Mode,
+) -> Message? {
+  claim if succeeds and result is some(numbered) { is_sound(original, translated, numbered) }
+
+  // If nothing shows which placeholder is which, it can only be numbered by her answer.
+  spec sources = original.message.format.placeholders
+  claim if succeeds
+      and result is some(numbered)
+      and matching.has_open_choice(sources, translated.format.placeholders) {
+    any asking.ask(_, _, against, about, _) returned :answered(answer) {
+      against == original and about == translated and answer == numbered
+    }
+  }
 
   outcome = review.review(original, translated)
   if not outcome.has_ambiguity() {
-    return if outcome.fault is none { none } else { repairs.suggest(original, translated)?.text }
+    return if outcome.fault is none { none } else { repairs.suggest(original, translated) }
   }
 
   if mode is not :ask { return none }
   question = try choices.question(original, translated)
-  match asking.ask("{file_name}:{form.line}", entry, original, translated, question) {
-    :answered(numbered) => return numbered.text
+  match asking.ask(place, entry, original, translated, question) {
+    :answered(numbered) => return numbered
     :skipped => {}
     :ended => mode = :fix
   }
@@ -32,8 +57,39 @@ fn new_text(file_name: Str, entry: Entry, form: Translation, edit mode: Mode) ->
   none
 }
 
+fn new_text(file_name: Str, entry: Entry, form: Translation, edit mode: Mode) -> Text? {
+  // It's this form that was numbered, against this entry's original.
+  claim if succeeds and result is some(text) {
+    any renumber(_, _, source, message, _) returned some(made) {
+      made.text == text
+        and message.text == form.text
+        and any report.parse_original(asked) returned read { asked == entry and read == source }
+    }
+  }
+
+  // Numbers can't mend these faults, and the report will show them.
+  original = report.parse_original(entry) catch _ { return none }
+  translated = report.parse_translation(entry, form) catch _ { return none }
+  numbered = try renumber("{file_name}:{form.line}", entry, original, translated, edit mode)
+  numbered.text
+}
+
 // Returns the changes in file order.
 pub fn find(file_name: Str, entries: [Entry], edit mode: Mode) -> List<Change> {
+  // Each change is to a form that's checked, and has the text that was worked out for that form.
+  claim if succeeds {
+    every change in result {
+      any new_text(_, entry, form, _) returned some(text) {
+        entries.has(entry)
+          and report.forms_to_check(entry).has(form)
+          and form == change.form
+          and text == change.text
+      }
+    }
+  }
+
+  claim old mode is :ask or (mode == old mode and io.read_stdin_line never called)
+
   var changes = List<Change>()
   for entry in entries {
     if entry.is_header() or not entry.is_translated() or not entry.is_printf() { continue }

@@ -87,6 +87,34 @@ fn check_unchanged(file: cli.File, source: Catalog) {
 
 // Returns the entries that the file holds once any fixes have been saved.
 fn final_entries(file: cli.File, edit mode: Mode) -> List<Entry> {
+  // What's saved is the file as it was read, with just the changes that were found for it.
+  claim before save_catalog(target, from, to) {
+    target == file
+      and (any read_catalog(asked) returned read { asked == file and read == from })
+      and any fixes.find(_, entries, _) returned found {
+        entries == from.entries and rewrite.is_renumbered(from, to, found)
+      }
+  }
+
+  // The entries are those that were saved, or else those that were read.
+  claim if succeeds {
+    if save_catalog called {
+      any save_catalog(_, _, to) returned _ { to.entries == result }
+    } else {
+      any read_catalog(asked) returned read { asked == file and read.entries == result }
+    }
+  }
+
+  // Changes are listed only once they're saved, and a save is always followed by its list.
+  claim before fixes.listing(_, listed) {
+    save_catalog returned _ and any fixes.find(_, _, _) returned found { found == listed }
+  }
+
+  claim if succeeds {
+    not save_catalog called
+      or any fixes.listing(_, _) returned text { io.write_stdout(text) returned _ }
+  }
+
   source = read_catalog(file)
   if mode is :check { return source.entries }
 
@@ -119,13 +147,13 @@ fn check_file(file: cli.File, is_quiet: Bool, edit mode: Mode) -> u8 {
           checked == entries
             and result == Int(findings.failed > 0)
             and (old mode is not :check or io.printed() == findings.text())
-            and io.printed() is some(out)
-            and out.ends_with(findings.text())
+            and io.write_stdout(findings.text()) returned _
         }
     }
   }
 
   claim if succeeds and result == 0 { is_cleared(file) }
+  claim old mode is :ask or (mode == old mode and io.read_stdin_line never called)
 
   entries = final_entries(file, edit mode) catch BadFile(e) {
     return io.report(bad_file, "placeholders: {system.unquoted_line(e.message)}")
@@ -145,8 +173,12 @@ fn check_files(files: Files, is_quiet: Bool, first_mode: Mode) -> u8 {
   claim every check_file(_, _, _) returned code { code <= result }
   claim result == 3 or any check_file(_, _, _) returned code { code == result }
 
+  claim first_mode is :ask or io.read_stdin_line never called
+
   var exit_code = all_passed, mode = first_mode
   for file in files {
+    invariant first_mode is :ask or mode == first_mode
+
     file_code = check_file(file, is_quiet, edit mode) catch e {
       return io.report(lost_output, "placeholders: the report is incomplete: {e}")
     }
@@ -157,12 +189,25 @@ fn check_files(files: Files, is_quiet: Bool, first_mode: Mode) -> u8 {
   exit_code
 }
 
+// Files are written in just one way, and only with an option.
+claim never uses files except [files.read, replace_catalog]
+claim never uses replace_catalog except [save_catalog]
+claim never uses save_catalog except [final_entries]
+
+claim before save_catalog(_, _, _) {
+  any cli.read<Options>(_, _, _, _, _) returned options { options.fix or options.ask }
+}
+
 fn main() -> u8 {
   // The exit code is that of checking the files that were named.
   claim cli.read<Options> called
   claim after cli.read<Options>(_, _, _, _, _) returned options {
     any check_files(files, _, _) returned code { files == options.files and code == result }
   }
+
+  // No answer is read without --ask.
+  claim io.read_stdin_line never called
+    or any cli.read<Options>(_, _, _, _, _) returned given { given.ask }
 
   options = cli.read<Options>("placeholders") catch e { return cli.report(e) }
   check_files(options.files, options.quiet, options.mode())

@@ -22,7 +22,7 @@ pub type Report {
 
 // The header, an untranslated entry and another language's format are all that's excused. The
 // header is the one entry that has no original text at all.
-spec fn forms_to_check(entry: Entry) -> [Translation] {
+pub spec fn forms_to_check(entry: Entry) -> [Translation] {
   is_header = entry.singular == "" and entry.plural is none and entry.context is none
   is_untranslated = every form in entry.translations { form.text == "" }
   if is_header or is_untranslated or not entry.is_printf() { [] } else { entry.translations }
@@ -102,6 +102,8 @@ fn check_filled(translation: Translation) {
 }
 
 pub fn parse_translation(entry: Entry, translation: Translation) -> Message {
+  claim if succeeds { result.text == translation.text }
+
   check_filled(translation)
   translated = compare.parse_message(translation.text)
   macros.check(entry, translated.format)

@@ -69,12 +69,12 @@ fn splice(file: Str, edits: [Edit]) -> Text {
 }
 
 // What a number can't account for, even one that's written with escapes.
-pub fn apart_from_numbers(file: [u8]) -> List<u8> {
+fn apart_from_numbers(file: [u8]) -> List<u8> {
   file.filter(byte => byte is not '0'..='9' | '$' | '\\' | 'x')
 }
 
 // Returns what the entries say once these changes are made, without the offsets, which move.
-pub fn contents(entries: [Entry], changes: [Change]) -> List<Entry> {
+fn contents(entries: [Entry], changes: [Change]) -> List<Entry> {
   texts = Map.of(changes, change => (change.form.start, change.text))
   entries.map(entry => Entry {
     ..entry,
@@ -84,8 +84,16 @@ pub fn contents(entries: [Entry], changes: [Change]) -> List<Entry> {
   })
 }
 
+// Whether `changed` says just what `source` does after these changes, and is laid out as it is.
+pub spec fn is_renumbered(source: Catalog, changed: Catalog, changes: [Change]) -> Bool {
+  contents(changed.entries, []) == contents(source.entries, changes)
+    and apart_from_numbers(changed.text) == apart_from_numbers(source.text)
+}
+
 // The changes are in file order. The new text is read again like any file, and set beside the old.
 pub fn apply(source: Catalog, changes: [Change]) -> Catalog {
+  claim is_renumbered(source, result, changes)
+
   text = splice(source.text, changes.flat_map(change => change.edits(source.text)))
   changed = Catalog.new(text) catch _ { panic("numbering damaged the catalog") }
   if contents(changed.entries, []) != contents(source.entries, changes) {
