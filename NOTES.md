@@ -1,7 +1,7 @@
 # Notes
 
 ## Open questions
-None.
+- **Should `--fix` and `--ask` leave an entry alone unless it's flagged `c-format`?** They write every repair that the report offers, and it checks entries with no flag too. So an unflagged date format, `%d %a` for `%a %d`, becomes `%2$d %1$a`, which strftime can't use. The alternative is to only show those repairs.
 
 ## Rules that must always hold
 1. A translation that would read an argument as the wrong type, or one that the program doesn't pass, never passes.
@@ -33,10 +33,10 @@ None.
 - `%Ld` and `%qd` fail where glibc reports them as an int, as 2.36 does. Once they're numbered, its printf cuts them down to one.
 - Macros such as `%<PRIu64>` are understood. The plain, LEAST and FAST sizes are different types.
 - A translation with a macro fails where gettext would hand it to printf unexpanded: if the entry's last line of flags doesn't make it `c-format`, or if it also has `%b` or `%B`. If it isn't `c-format` and its `msgid` has a macro too, gettext never finds the entry, so it passes.
-- `--fix` writes just the repairs that the report would offer, and reads no input. `--ask` also asks about each translation that gets "nothing shows which", passing or not.
 - A translation isn't asked about if two choices of a listed placeholder are one argument with different stars. Stars that a clue or her own numbers tell apart don't stop the question.
 - An answer's numbers are plain digits, so `2$` and `+2` are refused. `=` is refused too if it leaves a placeholder with no choice, as it can where the original repeats an argument.
 - Input that can't be read counts as ended, and standard error says why. If a question can't be printed, the run ends with code 3, and that file isn't saved.
 - A number that stays the same keeps its bytes. One that's added or changed goes right after its `%` or `*`, even if the old one began in the next string.
 - Where an escape such as `\x25` or `\45` would swallow a new number's first digit, that digit is written as an escape too, as in `\x25\062$s`.
+- If the disk fails a save once the new file is in place, the old one is put back. If that fails too, the message says that the file may hold the new numbers. Either way the code is 2.
 - A file that has changed since it was read gets code 2 and no report, even if there was nothing to write.
