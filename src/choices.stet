@@ -73,6 +73,8 @@ pub fn Question.numbers_in(self, line: [u8]) -> List<Int>? {
 
 // Returns the matches with each choice made, or none unless each number is one that's offered.
 fn Question.settled_by(self, numbers: [Int]) -> List<Match>? {
+  claim result is none or numbers.size == @listed.size
+
   if numbers.size != @listed.size { return none }
 
   var settled = @matches.filter(group => group.is_certain())
@@ -87,6 +89,14 @@ fn Question.settled_by(self, numbers: [Int]) -> List<Match>? {
 
 // Whether each listed placeholder has the number that she gave it.
 fn Question.is_answered(self, numbered: Message, numbers: [Int]) -> Bool {
+  claim if result {
+    every index, choice in @listed {
+      numbered.format.placeholders.get(choice.position) is some(found)
+        and found.value.is_numbered
+        and numbers.get(index) == found.value.argument
+    }
+  }
+
   for index, choice in @listed {
     value = numbered.format.placeholders[choice.position].value
     if not value.is_numbered or value.argument != numbers[index] { return false }

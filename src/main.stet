@@ -54,6 +54,14 @@ fn has_changed(file: cli.File, source: Catalog) -> Bool {
 
 // Fails with `changed` unless the file still holds `from`.
 fn replace_catalog(file: cli.File, from: Catalog, to: Catalog) {
+  claim if succeeds { Snapshot.replace_if_unchanged returned _ }
+  claim before Snapshot.replace_if_unchanged(seen, path, bytes) {
+    seen.bytes is some(held)
+      and held == from.text.bytes
+      and path == file.path()
+      and bytes == to.text.bytes
+  }
+
   Snapshot { bytes: copy from.text.bytes }.replace_if_unchanged(file.path(), to.text)
 }
 
@@ -69,6 +77,12 @@ fn undo_save(file: cli.File, source: Catalog, changed: Catalog) -> Bool {
 }
 
 fn save_catalog(file: cli.File, source: Catalog, changed: Catalog) {
+  // It writes the new text over the old, or else puts the old one back.
+  claim if succeeds { replace_catalog(file, source, changed) returned _ }
+  claim before replace_catalog(target, from, to) {
+    target == file and ((from, to) == (source, changed) or (from, to) == (changed, source))
+  }
+
   replace_catalog(file, source, changed) catch e {
     is_as_it_was = e.reason is :changed | :invalid or undo_save(file, source, changed)
     outcome = if is_as_it_was { "nothing was saved" } else { "it may hold the new numbers anyway" }
