@@ -1,7 +1,7 @@
 # Notes
 
 ## Open questions
-- **Should `--fix` and `--ask` leave an entry alone unless it's flagged `c-format`?** They write every repair that the report offers, and it checks entries with no flag too. So an unflagged date format, `%d %a` for `%a %d`, becomes `%2$d %1$a`, which strftime can't use. The alternative is to only show those repairs.
+- **Should an answer also fill in a translation that's worded differently?** The ticket calls a question a repeat if it has the same original and lists the same placeholders. But `Nach %s wird %s kopiert` and `%s nach %s kopieren` both list `%s` and `%s`, and `2 1` for the first would swap the second's source and target, with no warning left to show it. Rules 4 and 9 forbid that, so such a translation is still asked about, even in another form of the same plural. Of the 295 repeats in the 86 German catalogs, 214 have a wording that was already answered, and 81 are still asked. Filling those in too would take an exception to both rules.
 
 ## Rules that must always hold
 1. A translation that would read an argument as the wrong type, or one that the program doesn't pass, never passes.
@@ -13,6 +13,7 @@
 7. A saved file differs from mine only in the placeholders' numbers, and only in translations reported as fixed. It's saved whole or not at all, and only with `--fix` or `--ask`.
 8. Every translation that's written passes the check, so a second `--fix` changes nothing.
 9. A choice that's mine is written only as I answered it.
+10. Every translation that's filled in from an earlier answer is listed as fixed. Without `--ask`, none is.
 
 ## Other rules
 - Every entry is checked, even a fuzzy one or one with no flag. The exceptions are the header, an obsolete or untranslated entry, and one that's flagged `no-c-format` or as another language's format. Any `c-format` flag outweighs those.
@@ -35,6 +36,10 @@
 - A translation with a macro fails where gettext would hand it to printf unexpanded: if the entry's last line of flags doesn't make it `c-format`, or if it also has `%b` or `%B`. If it isn't `c-format` and its `msgid` has a macro too, gettext never finds the entry, so it passes.
 - A translation isn't asked about if two choices of a listed placeholder are one argument with different stars. Stars that a clue or her own numbers tell apart don't stop the question.
 - An answer's numbers are plain digits, so `2$` and `+2` are refused. `=` is refused too if it leaves a placeholder with no choice, as it can where the original repeats an argument.
+- An accepted answer is remembered for the rest of the run, even if its file can't be saved, and `=` as the numbers that it stood for. A skip or a refused answer isn't.
+- A later question is a repeat if it has the same original (for a plural, `msgid_plural`), lists the same placeholders as they're written, and has the same wording apart from its numbers. It gets the latest such answer without being printed, even after the end of the input.
+- A repeat is asked after all, with no refusal shown, if the remembered numbers would be refused, or if her own numbers on the other placeholders would make it another text than the one that she answered.
+- A skipped translation is never filled in, even if its file is named again or through a symbolic link.
 - Input that can't be read counts as ended, and standard error says why. If a question can't be printed, the run ends with code 3, and that file isn't saved.
 - A number that stays the same keeps its bytes. One that's added or changed goes right after its `%` or `*`, even if the old one began in the next string.
 - Where an escape such as `\x25` or `\45` would swallow a new number's first digit, that digit is written as an escape too, as in `\x25\062$s`.
