@@ -2,14 +2,14 @@
 import io
 import system
 import ./catalog { Entry, quote }
-import ./choices { Question, Refusal }
+import ./choices { Answer, Question, Refusal }
 import ./compare { Original }
 import ./explain
 import ./messages { Message }
 import ./review
 import ./wording
 
-pub type Reply = answered(Message) | skipped | ended
+pub type Reply = answered(Answer) | skipped | ended
 
 fn question_text(
   place: Str,
@@ -18,8 +18,7 @@ fn question_text(
   translation: Message,
   question: Question,
 ) -> Text {
-  written = question.listed.map(choice => translation.format.placeholders[choice.position].written)
-  var text = "{place}: {explain.describe_question(written)}\n"
+  var text = "{place}: {explain.describe_question(question.written(translation))}\n"
   if entry.context is some(context) { text.add(explain.detail("context", quote(context))) }
   text.add(explain.detail("arguments", quote(original.message.format.with_numbers())))
   text + explain.detail("translation", quote(translation.text))
@@ -38,12 +37,12 @@ fn read_reply(original: Original, translation: Message, question: Question) -> R
     line = read_line() else return :ended
     if line.trim().is_empty() { return :skipped }
 
-    numbered = question.answer(original, translation, line) catch Refusal(refusal) {
+    answer = question.answer(original, translation, line) catch Refusal(refusal) {
       io.write_stdout(explain.detail("refused", explain.describe_refusal(refusal)))
       continue
     }
 
-    return :answered(numbered)
+    return :answered(answer)
   }
 }
 
@@ -60,19 +59,19 @@ pub fn ask(
   }
 
   // The answer is what a line that she typed makes of this translation.
-  claim if succeeds and result is :answered(numbered) {
+  claim if succeeds and result is :answered(answer) {
     any Question.answer(asked, source, written, line) returned made {
       asked == question
         and source == original
         and written == translation
-        and made == numbered
+        and made == answer
         and any io.read_stdin_line(_) returned some(typed) { typed == line }
     }
   }
 
-  claim if succeeds and result is :answered(numbered) {
-    review.review(original, numbered).fault is none
-      and wording.differs_only_in_numbers(numbered.text, translation.text)
+  claim if succeeds and result is :answered(answer) {
+    review.review(original, answer.numbered).fault is none
+      and wording.differs_only_in_numbers(answer.numbered.text, translation.text)
   }
 
   io.write_stdout(question_text(place, entry, original, translation, question))

@@ -49,6 +49,11 @@ pub fn question(original: Original, translation: Message) -> Question? {
   Question { matches, listed: listed.sorted_by(choice => choice.position) }
 }
 
+// Returns the listed placeholders as she wrote them.
+pub fn Question.written(self, translation: Message) -> List<Text> {
+  @listed.map(choice => translation.format.placeholders[choice.position].written)
+}
+
 // Gives each listed placeholder the lowest of its choices that no earlier one took.
 fn Question.lowest_numbers(self) -> List<Int>? {
   var numbers = List<Int>(), taken = Set<Int>()
@@ -105,25 +110,24 @@ fn Question.is_answered(self, numbered: Message, numbers: [Int]) -> Bool {
   true
 }
 
-// Returns the translation as her line numbers it, or fails with a Refusal.
-pub fn Question.answer(self, original: Original, translation: Message, line: [u8]) -> Message {
+// Whether these are the numbers of the listed placeholders.
+pub spec fn Question.has_numbers(self, numbered: Message, numbers: [Int]) -> Bool {
+  numbers.size == @listed.size and every index, choice in @listed {
+    numbered.format.placeholders.get(choice.position) is some(found)
+      and found.value.is_numbered
+      and found.value.argument == numbers[index]
+  }
+}
+
+// Returns the translation with these numbers, or fails with a Refusal.
+pub fn Question.fill(self, original: Original, translation: Message, numbers: [Int]) -> Message {
   claim if succeeds { review.review(original, result).fault is none }
   claim if succeeds {
     wording.differs_only_in_numbers(result.text, translation.text)
   }
 
-  // Each listed placeholder has the number that she gave it.
-  claim if succeeds {
-    @numbers_in(line) is some(given)
-      and given.size == @listed.size
-      and every index, choice in @listed {
-        result.format.placeholders.get(choice.position) is some(found)
-          and found.value.is_numbered
-          and found.value.argument == given[index]
-      }
-  }
+  claim if succeeds { @has_numbers(result, numbers) }
 
-  numbers = @numbers_in(line) else fail Refusal.not_offered
   matches = @settled_by(numbers) else fail Refusal.not_offered
   text = repairs.propose(translation, matches) else panic("each choice has been made")
 
@@ -134,4 +138,24 @@ pub fn Question.answer(self, original: Original, translation: Message, line: [u8
   if not @is_answered(numbered, numbers) { panic("numbering changed her answer") }
   if review.review(original, numbered).fault is some(fault) { fail Refusal.fails_check(fault) }
   numbered
+}
+
+// The numbers that she gave, and the translation as they number it.
+pub data Answer { numbers: List<Int>, numbered: Message }
+
+// Returns what her line makes of the translation, or fails with a Refusal.
+pub fn Question.answer(self, original: Original, translation: Message, line: [u8]) -> Answer {
+  claim if succeeds { review.review(original, result.numbered).fault is none }
+  claim if succeeds {
+    wording.differs_only_in_numbers(result.numbered.text, translation.text)
+  }
+
+  // Each listed placeholder has the number that she gave it.
+  claim if succeeds {
+    @numbers_in(line) == result.numbers and @has_numbers(result.numbered, result.numbers)
+  }
+
+  numbers = @numbers_in(line) else fail Refusal.not_offered
+  numbered = @fill(original, translation, numbers)
+  Answer { numbers, numbered }
 }

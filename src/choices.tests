@@ -7,7 +7,7 @@ fn answered(source: Str, written: Str, line: [u8]) -> Text {
   original = Original.new(Message.parse(source))
   translation = Message.parse(written)
   asked = question(original, translation) else panic("expected a question")
-  asked.answer(original, translation, line).text
+  asked.answer(original, translation, line).numbered.text
 }
 
 test "a question lists the open placeholders in her word order" {

@@ -2,9 +2,10 @@
 import io
 import ./asking
 import ./catalog { Entry, Translation, quote }
-import ./choices
+import ./choices { Question }
 import ./compare { Original }
 import ./matching
+import ./memory { Memory }
 import ./messages { Message }
 import ./repairs
 import ./report
@@ -12,13 +13,42 @@ import ./review
 import ./rewrite { Change }
 import ./wording
 
-// What the run does before it reports. At the end of the input, `ask` becomes `fix`.
-pub type Mode = check | fix | ask
+// What --ask carries from one question to the next, and from file to file.
+pub data Session { memory: Memory = Memory {}, has_input_ended: Bool = false }
+
+// What the run does before it reports.
+pub type Mode = check | fix | ask(Session)
 
 // Whether `numbered` passes the check, and is her translation but for its numbers.
 spec fn is_sound(original: Original, translated: Message, numbered: Message) -> Bool {
   review.review(original, numbered).fault is none
     and wording.differs_only_in_numbers(numbered.text, translated.text)
+}
+
+// Returns the translation as she numbers it, now or earlier, or none if the choice stays open.
+fn Session.settle(
+  edit self,
+  place: Str,
+  entry: Entry,
+  original: Original,
+  translated: Message,
+  question: Question,
+) -> Message? {
+  claim if succeeds and result is some(numbered) { is_sound(original, translated, numbered) }
+
+  if @memory.recall(original, translated, question) is some(numbered) { return numbered }
+  if @has_input_ended { return none }
+
+  match asking.ask(place, entry, original, translated, question) {
+    :answered(answer) => {
+      @memory.remember(memory.topic(original, translated, question), answer)
+      return answer.numbered
+    }
+    :skipped => {}
+    :ended => @has_input_ended = true
+  }
+
+  none
 }
 
 // Returns the translation as a repair or her answer numbers it, or none if it stays as it is.
@@ -36,7 +66,7 @@ fn renumber(
   claim if succeeds
       and result is some(numbered)
       and matching.has_open_choice(sources, translated.format.placeholders) {
-    any asking.ask(_, _, against, about, _) returned :answered(answer) {
+    any Session.settle(_, _, _, against, about, _) returned some(answer) {
       against == original and about == translated and answer == numbered
     }
   }
@@ -46,15 +76,8 @@ fn renumber(
     return if outcome.fault is none { none } else { repairs.suggest(original, translated) }
   }
 
-  if mode is not :ask { return none }
-  question = try choices.question(original, translated)
-  match asking.ask(place, entry, original, translated, question) {
-    :answered(numbered) => return numbered
-    :skipped => {}
-    :ended => mode = :fix
-  }
-
-  none
+  :ask(session) = edit mode else return none
+  session.settle(place, entry, original, translated, try choices.question(original, translated))
 }
 
 fn new_text(file_name: Str, entry: Entry, form: Translation, edit mode: Mode) -> Text? {
@@ -88,7 +111,7 @@ pub fn find(file_name: Str, entries: [Entry], edit mode: Mode) -> List<Change> {
     }
   }
 
-  claim old mode is :ask or (mode == old mode and io.read_stdin_line never called)
+  claim old mode is :ask(_) or (mode == old mode and io.read_stdin_line never called)
 
   var changes = List<Change>()
   for entry in entries {

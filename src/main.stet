@@ -24,7 +24,7 @@ type Files = List<cli.File> where it.size > 0, "name at least one PO file"
 Options is cli.Cli { files as "FILE", quiet as "-q --quiet" }
 
 fn Options.mode(self) -> Mode {
-  if @ask { :ask } else if @fix { :fix } else { :check }
+  if @ask { :ask(fixes.Session {}) } else if @fix { :fix } else { :check }
 }
 
 // A run's exit code is the highest of its files'.
@@ -167,7 +167,7 @@ fn check_file(file: cli.File, is_quiet: Bool, edit mode: Mode) -> u8 {
   }
 
   claim if succeeds and result == 0 { is_cleared(file) }
-  claim old mode is :ask or (mode == old mode and io.read_stdin_line never called)
+  claim old mode is :ask(_) or (mode == old mode and io.read_stdin_line never called)
 
   entries = final_entries(file, edit mode) catch BadFile(e) {
     return io.report(bad_file, "placeholders: {system.unquoted_line(e.message)}")
@@ -187,11 +187,11 @@ fn check_files(files: Files, is_quiet: Bool, first_mode: Mode) -> u8 {
   claim every check_file(_, _, _) returned code { code <= result }
   claim result == 3 or any check_file(_, _, _) returned code { code == result }
 
-  claim first_mode is :ask or io.read_stdin_line never called
+  claim first_mode is :ask(_) or io.read_stdin_line never called
 
   var exit_code = all_passed, mode = first_mode
   for file in files {
-    invariant first_mode is :ask or mode == first_mode
+    invariant first_mode is :ask(_) or mode == first_mode
 
     file_code = check_file(file, is_quiet, edit mode) catch e {
       return io.report(lost_output, "placeholders: the report is incomplete: {e}")

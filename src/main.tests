@@ -759,11 +759,11 @@ fn draft_catalog(drafts: [Draft]) -> Text {
 }
 
 // Returns the catalog with the text of each `fixed` line pasted in by hand.
-fn with_pasted(contents: Str, fixed_lines: [Text]) -> Text {
+fn with_pasted(contents: Str, fixed_lines: [Text], name: Str = "de.po") -> Text {
   var lines = contents.split('\n').map(line => Text(line))
   for fixed in fixed_lines {
     (number, some(text)) =
-      fixed.trim_prefix("de.po:").cut_text(": fixed: ") else panic("a fixed line")
+      fixed.trim_prefix("{name}:").cut_text(": fixed: ") else panic("a fixed line")
     edit line = lines[(number.to_int() else panic("a line number")) - 1]
     line = "{line.cut(' ').0} {text}"
   }
@@ -1038,8 +1038,11 @@ fn twins_question(place: Str) -> Text {
 }
 
 test "answers go on from file to file, and the repairs go on after they end" with scenarios {
+  unanswered = pair("%s and %s", "%s, %s")
   with_tool(() => {
-    for name in ["a.po", "b.po", "c.po"] { write_file(name, twins + twins + moved) }
+    write_file("a.po", twins + twins + moved)
+    write_file("b.po", pair("%s or %s", "%s, %s") + unanswered + moved)
+    write_file("c.po", unanswered + unanswered + moved)
     outcome = run_command("--ask -q a.po b.po c.po", input: " \t\r\n2 1\r\n=")
     expect outcome.exit_code == 0
     expect outcome.stdout.lines().filter_map(line => {
@@ -1047,8 +1050,8 @@ test "answers go on from file to file, and the repairs go on after they end" wit
     }) == ["a.po:2", "a.po:4", "b.po:2", "b.po:4"]
 
     expect read_file("a.po") == twins + pair("%s to %s", "%2$s, %1$s") + mended
-    expect read_file("b.po") == pair("%s to %s", "%1$s, %2$s") + twins + mended
-    expect read_file("c.po") == twins + twins + mended
+    expect read_file("b.po") == pair("%s or %s", "%1$s, %2$s") + unanswered + mended
+    expect read_file("c.po") == unanswered + unanswered + mended
   })
 }
 
@@ -1112,5 +1115,276 @@ test "whatever she types, what's written passes and is listed" (drafts: Drafts, 
       expect not later.stdout.contains("{place}: error: ")
       expect not later.stdout.contains("{place}: warning: nothing shows")
     }
+  })
+}
+
+// Runs the command on these files, each of which then has to hold just the changes that are shown.
+fn run_across(command: Str, files: [(Text, Text)], input: Str) -> CommandResult {
+  for (name, contents) in files { write_file(name, contents) }
+  outcome = run_command(command, input)
+  for (name, contents) in files {
+    fixed_lines = outcome.stdout.lines()
+      .filter(line => line.starts_with("{name}:") and line.contains(": fixed: "))
+    expect read_file(name) == with_pasted(contents, fixed_lines.map(line => Text(line)), name)
+  }
+
+  outcome
+}
+
+test "an answer fills in a plural's other form" with scenarios {
+  contents = """
+    #, c-format
+    msgid "%d file from %s to %s"
+    msgid_plural "%d files from %s to %s"
+    msgstr[0] "Nach %s %d-mal von %s"
+    msgstr[1] "Nach %s %d-mal von %s"
+
+    #, c-format
+    msgid "Rename %s to %s"
+    msgstr "%s in %s umbenennen"
+
+    """
+  stdout = """
+    de.po:4: which arguments go with "%s" and "%s"?
+      arguments:   "%1$d files from %2$s to %3$s"
+      translation: "Nach %s %d-mal von %s"
+
+    de.po:9: which arguments go with "%s" and "%s"?
+      arguments:   "Rename %1$s to %2$s"
+      translation: "%s in %s umbenennen"
+
+    de.po:4: fixed: "Nach %3$s %1$d-mal von %2$s"
+    de.po:5: fixed: "Nach %3$s %1$d-mal von %2$s"
+    de.po:9: fixed: "%1$s in %2$s umbenennen"
+
+    de.po: 3 passed, 0 failed
+
+    """
+  with_tool(() => {
+    expect run_asking("--ask de.po", contents, "3 2\n1 2\n") == CommandResult { stdout }
+  })
+}
+
+test "an answer fills in another context and another file" with scenarios {
+  german = """
+    #, c-format
+    msgctxt "menu"
+    msgid "Copy %s to %s"
+    msgstr "Nach %s wird %s kopiert"
+
+    #, c-format
+    msgid "Rename %s to %s"
+    msgstr "%s in %s umbenennen"
+
+    #, c-format
+    msgctxt "tooltip"
+    msgid "Copy %s to %s"
+    msgstr "Nach %s wird %s kopiert"
+
+    """
+  austrian = """
+    #, c-format
+    msgid "Rename %s to %s"
+    msgstr "%s in %s umbenennen"
+
+    #, c-format
+    msgid "Link %s to %s"
+    msgstr "%s mit %s verknüpfen"
+
+    #, c-format
+    msgid "Copy %s to %s"
+    msgstr "Nach %s wird %s kopiert"
+
+    """
+  stdout = """
+    de.po:4: which arguments go with "%s" and "%s"?
+      context:     "menu"
+      arguments:   "Copy %1$s to %2$s"
+      translation: "Nach %s wird %s kopiert"
+
+    de.po:8: which arguments go with "%s" and "%s"?
+      arguments:   "Rename %1$s to %2$s"
+      translation: "%s in %s umbenennen"
+
+    de.po:4: fixed: "Nach %2$s wird %1$s kopiert"
+    de.po:8: fixed: "%1$s in %2$s umbenennen"
+    de.po:13: fixed: "Nach %2$s wird %1$s kopiert"
+
+    de.po: 3 passed, 0 failed
+    de_AT.po:7: which arguments go with "%s" and "%s"?
+      arguments:   "Link %1$s to %2$s"
+      translation: "%s mit %s verknüpfen"
+
+    de_AT.po:3: fixed: "%1$s in %2$s umbenennen"
+    de_AT.po:7: fixed: "%1$s mit %2$s verknüpfen"
+    de_AT.po:11: fixed: "Nach %2$s wird %1$s kopiert"
+
+    de_AT.po: 3 passed, 0 failed
+
+    """
+  with_tool(() => {
+    files: List<(Text, Text)> = [("de.po", german), ("de_AT.po", austrian)]
+    expect run_across("--ask de.po de_AT.po", files, "2 1\n=\n1 2\n") == CommandResult { stdout }
+  })
+}
+
+test "neither a refusal nor a skip is remembered, and the next run remembers nothing"
+    with scenarios {
+  contents = """
+    #, c-format
+    msgctxt "menu"
+    msgid "Copy %s to %s"
+    msgstr "Nach %s wird %s kopiert"
+
+    #, c-format
+    msgctxt "button"
+    msgid "Copy %s to %s"
+    msgstr "Nach %s wird %s kopiert"
+
+    #, c-format
+    msgctxt "tooltip"
+    msgid "Copy %s to %s"
+    msgstr "Nach %s wird %s kopiert"
+
+    """
+  stdout = """
+    de.po:4: which arguments go with "%s" and "%s"?
+      context:     "menu"
+      arguments:   "Copy %1$s to %2$s"
+      translation: "Nach %s wird %s kopiert"
+      refused:     give each placeholder one of its arguments
+
+    de.po:9: which arguments go with "%s" and "%s"?
+      context:     "button"
+      arguments:   "Copy %1$s to %2$s"
+      translation: "Nach %s wird %s kopiert"
+
+    de.po:9: fixed: "Nach %2$s wird %1$s kopiert"
+    de.po:14: fixed: "Nach %2$s wird %1$s kopiert"
+
+    de.po:4: warning: nothing shows which argument goes with "%s" and "%s"; choose by writing 1$ or 2$ after the %
+      context:     "menu"
+      original:    "Copy %s to %s"
+      translation: "Nach %s wird %s kopiert"
+      arguments:   "Copy %1$s to %2$s"
+
+    de.po: 3 passed (1 with warnings), 0 failed
+
+    """
+  next_stdout = """
+    de.po:4: which arguments go with "%s" and "%s"?
+      context:     "menu"
+      arguments:   "Copy %1$s to %2$s"
+      translation: "Nach %s wird %s kopiert"
+
+    de.po:4: warning: nothing shows which argument goes with "%s" and "%s"; choose by writing 1$ or 2$ after the %
+      context:     "menu"
+      original:    "Copy %s to %s"
+      translation: "Nach %s wird %s kopiert"
+      arguments:   "Copy %1$s to %2$s"
+
+    de.po: 3 passed (1 with warnings), 0 failed
+
+    """
+  with_tool(() => {
+    expect run_asking("--ask de.po", contents, "3 1\n\n2 1\n") == CommandResult { stdout }
+
+    saved = read_file("de.po")
+    expect run_command("--ask de.po") == CommandResult { stdout: next_stdout }
+    expect read_file("de.po") == saved
+  })
+}
+
+test "repeats are still filled in after the end of the input" with scenarios {
+  german = """
+    #, c-format
+    msgid "Copy %s to %s"
+    msgstr "Nach %s wird %s kopiert"
+
+    #, c-format
+    msgid "Rename %s to %s"
+    msgstr "%s in %s umbenennen"
+
+    """
+  austrian = """
+    #, c-format
+    msgid "Link %s to %s"
+    msgstr "%s mit %s verknüpfen"
+
+    #, c-format
+    msgid "Copy %s to %s"
+    msgstr "Nach %s wird %s kopiert"
+
+    #, c-format
+    msgid "%d files in %s"
+    msgstr "In %s sind %d Dateien"
+
+    """
+  stdout = """
+    de.po:3: which arguments go with "%s" and "%s"?
+      arguments:   "Copy %1$s to %2$s"
+      translation: "Nach %s wird %s kopiert"
+
+    de.po:7: which arguments go with "%s" and "%s"?
+      arguments:   "Rename %1$s to %2$s"
+      translation: "%s in %s umbenennen"
+
+    de.po:3: fixed: "Nach %2$s wird %1$s kopiert"
+
+    de.po: 2 passed (1 with warnings), 0 failed
+    de_AT.po:7: fixed: "Nach %2$s wird %1$s kopiert"
+    de_AT.po:11: fixed: "In %2$s sind %1$d Dateien"
+
+    de_AT.po: 3 passed (1 with warnings), 0 failed
+
+    """
+  with_tool(() => {
+    files: List<(Text, Text)> = [("de.po", german), ("de_AT.po", austrian)]
+    expect run_across("--ask --quiet de.po de_AT.po", files, "2 1\n") == CommandResult { stdout }
+  })
+}
+
+test "if the remembered numbers would be refused, she's asked" with scenarios {
+  contents = """
+    #, c-format
+    msgid "%d of %d file"
+    msgid_plural "%d of %d files"
+    msgstr[0] "%d von einer Datei"
+    msgstr[1] "%1$d von %2$d Dateien"
+
+    #, c-format
+    msgctxt "status"
+    msgid "%d of %d files"
+    msgstr "%d von einer Datei"
+
+    """
+  stdout = """
+    de.po:4: which arguments go with "%d"?
+      arguments:   "%1$d of %2$d files"
+      translation: "%d von einer Datei"
+
+    de.po:10: which arguments go with "%d"?
+      context:     "status"
+      arguments:   "%1$d of %2$d files"
+      translation: "%d von einer Datei"
+
+    de.po:4: fixed: "%1$d von einer Datei"
+
+    de.po:4: warning: it leaves out argument 2, which is right only if this form is for just one number
+      original:    "%d of %d files"
+      translation: "%1$d von einer Datei"
+
+    de.po:10: error: it leaves out argument 2
+    de.po:10: warning: nothing shows which argument goes with "%d"; choose by writing 1$ or 2$ after the %
+      context:     "status"
+      original:    "%d of %d files"
+      translation: "%d von einer Datei"
+      arguments:   "%1$d of %2$d files"
+
+    de.po: 2 passed (1 with warnings), 1 failed
+
+    """
+  with_tool(() => {
+    expect run_asking("--ask de.po", contents, "1\n\n") == CommandResult { exit_code: 1, stdout }
   })
 }
