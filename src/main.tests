@@ -1388,3 +1388,139 @@ test "if the remembered numbers would be refused, she's asked" with scenarios {
     expect run_asking("--ask de.po", contents, "1\n\n") == CommandResult { exit_code: 1, stdout }
   })
 }
+
+// Returns the place of each question that was printed.
+fn places_asked(stdout: Str) -> List<Text> {
+  stdout.lines().filter_map(line => {
+    (place, some(_)) = line.cut_text(": which arguments go with ") else return none
+    Text(place)
+  })
+}
+
+test "an answer isn't put into another wording, which may have another order" with scenarios {
+  target_first = pair("Copy %s to %s", "Nach %s wird %s kopiert")
+  source_first = pair("Copy %s to %s", "%s wird nach %s kopiert")
+  saved = pair("Copy %s to %s", "Nach %2$s wird %1$s kopiert")
+    + pair("Copy %s to %s", "%1$s wird nach %2$s kopiert")
+  with_tool(() => {
+    outcome = run_asking("--ask de.po", (target_first + source_first).repeat(2), "2 1\n1 2\n")
+    expect places_asked(outcome.stdout) == ["de.po:2", "de.po:4"]
+    expect read_file("de.po") == saved.repeat(2)
+  })
+}
+
+test "a repeat may have numbers of her own, unless they change its order" with scenarios {
+  original = "%d in %s, %x in %s"
+  contents = pair(original, "%d %s, %x %s")
+    + pair(original, "%1$d %s, %3$x %s")
+    + pair("%d in %s, %d in %s", "%1$d %s, %3$d %s")
+    + pair("%d in %s, %d in %s", "%3$d %s, %1$d %s")
+  with_tool(() => {
+    outcome = run_asking("--ask de.po", contents, "2 4\n2 4\n4 2\n")
+    expect outcome.exit_code == 0
+    expect places_asked(outcome.stdout) == ["de.po:2", "de.po:6", "de.po:8"]
+  })
+}
+
+test "another original, or another list of placeholders, isn't a repeat" with scenarios {
+  other = each(pair("%s To %s", "%s, %s"), pair("%s to %s", "%3$s, %s"))
+  with_tool(() => {
+    outcome = run_asking("--ask de.po", twins + other, "2 1\n")
+    expect places_asked(outcome.stdout) == ["de.po:2", "de.po:4"]
+  })
+}
+
+test "the latest accepted answer is the one remembered" with scenarios {
+  (middle, last) = (pair("%s %s %s", "%s %2$s %s"), pair("%s %s %s", "%s %3$s %s"))
+  with_tool(() => {
+    contents = middle + last + last + middle + last
+    outcome = run_asking("--ask -q de.po", contents, "3 1\n2 1\n\n")
+    expect places_asked(outcome.stdout) == ["de.po:2", "de.po:4", "de.po:8"]
+    expect not outcome.stdout.contains("refused")
+
+    filled = pair("%s %s %s", "%2$s %3$s %1$s")
+    expect read_file("de.po")
+      == pair("%s %s %s", "%3$s %2$s %1$s") + filled + filled + middle + filled
+  })
+}
+
+test "an answer is remembered even if its file can't be saved" with scenarios {
+  with_tool(() => {
+    write_file("a.po", twins)
+    write_file("b.po", twins)
+    process = start_command("--ask a.po b.po")
+    expect becomes_true(1s, () => process.stdout() == twins_question("a.po:2"))
+    write_file("a.po", moved)
+
+    process.type_text("2 1\n")
+    expect process.wait_for_exit(1m) == 2
+    expect process.stdout()
+      == twins_question("a.po:2") + "\nb.po:2: fixed: \"%2$s, %1$s\"\n\nb.po: 1 passed, 0 failed\n"
+    expect read_file("a.po") == moved
+    expect read_file("b.po") == pair("%s to %s", "%2$s, %1$s")
+  })
+}
+
+table Line | text: Str | numbers: Str {
+  in_order | "1 2"     | "12"
+  swapped  | "2 1"     | "21"
+  lowest   | "="       | "12"
+  skip     | ""        | ""
+  doubled  | "1 1"     | "11"
+  refused  | "1 3"     | "13"
+}
+
+// One of two originals, in one of two wordings.
+data Open { is_copy: Bool, has_comma: Bool, is_plural: Bool }
+type Opens = List<Open> where it.size <= 4
+type OpenFiles = List<Opens> where 1 <= it.size <= 3
+type Lines = List<Line> where it.size <= 8
+
+// Only a plural may leave out its last argument.
+fn Open.accepts(self, numbers: Str) -> Bool {
+  numbers == "12" or numbers == "21" or (numbers == "11" and @is_plural)
+}
+
+// `numbers` has a digit for each placeholder, or is empty.
+fn Open.entry(self, numbers: Str) -> Text {
+  original = if @is_copy { "Copy %s to %s" } else { "Move %s to %s" }
+  gap = if @has_comma { ", " } else { " " }
+  text = if numbers.is_empty() { "%s{gap}%s" } else { "%{numbers[..1]}$s{gap}%{numbers[1..]}$s" }
+  if not @is_plural { return pair(original, text) }
+  "msgctxt \"menu\" msgid \"one\" msgid_plural \"{original}\"\nmsgstr[0] \"{text}\"\n"
+}
+
+test "she's asked just what she hasn't answered" (opens: OpenFiles, lines: Lines) with scenarios {
+  var command = "--ask", files = List<(Text, Text)>(), saved = List<Text>(), asked = List<Text>()
+  var unread = lines.reversed(), has_ended = false
+  var answers = Map<(Bool, Bool), Text>()
+  for index, entries in opens {
+    var contents = ""
+    for position, open in entries {
+      message = (open.is_copy, open.has_comma)
+      var numbers = Text(answers.get(message) else "")
+      if not open.accepts(numbers) {
+        numbers = ""
+        if not has_ended { asked.push("{index}.po:{2 * position + 2}") }
+        while unread.last() is some(line) and line != :skip and not open.accepts(line.numbers) {
+          _ = unread.pop()
+        }
+
+        if unread.pop() is some(line) { numbers = line.numbers } else { has_ended = true }
+      }
+
+      if not numbers.is_empty() { answers[message] = numbers }
+      contents.add(open.entry(numbers))
+    }
+
+    command.add(" {index}.po")
+    files.push(("{index}.po", entries.map(open => open.entry("")).join("")))
+    saved.push(contents)
+  }
+
+  with_tool(() => {
+    outcome = run_across(command, files, lines.map(line => "{line.text}\n").join(""))
+    expect outcome.exit_code == 0 and places_asked(outcome.stdout) == asked
+    for index, contents in saved { expect read_file("{index}.po") == contents }
+  })
+}

@@ -45,12 +45,13 @@ expect_text 'nothing was saved'
 expect_text 'no more is asked'
 expect_text 'broken.po:5: fixed: "%2$s: %1$d"'
 
-# The most arguments that printf allows, all of them her choice.
+# The most arguments that printf allows, all of them her choice. The last entry is a repeat.
 names=$(awk 'BEGIN { for (i = 0; i < 4096; i++) printf "%%s" }')
-printf 'msgid "%s"\nmsgstr "%s"\n' "$names" "$names" "$names" "$names" > most.po
+printf 'msgid "%s"\nmsgstr "%s"\n' "$names" "$names" "$names" "a$names" "$names" "$names" > most.po
 { seq -s ' ' 4096 -1 1; echo =; } | "$PROGRAM" --ask most.po > out
 expect_text 'msgstr "%4096$s%4095$s' most.po
 expect_text '%4095$s%4096$s"' most.po
+expect_text 'most.po:6: fixed: "%4096$s%4095$s'
 
 awk 'BEGIN {
   for (i = 0; i < 25000; i++) {
@@ -58,6 +59,8 @@ awk 'BEGIN {
   }
 }' > many.po
 cp many.po hers.po
-awk 'BEGIN { for (i = 0; i < 25000; i++) print "2 1" }' | "$PROGRAM" --ask many.po > out
+cp many.po again.po
+awk 'BEGIN { for (i = 0; i < 25000; i++) print "2 1" }' | "$PROGRAM" --ask many.po again.po > out
 expect_text 'many.po: 50000 passed, 0 failed'
 sed 's/%[12]\$/%/g' many.po | cmp - hers.po
+cmp many.po again.po
