@@ -13,8 +13,26 @@ import ./review
 import ./rewrite { Change }
 import ./wording
 
+// Picks out one translation, in a way that a save doesn't change.
+pub data Spot { real_path: Text, line: Int, context: Text?, singular: Text, keyword: Text }
+
 // What --ask carries from one question to the next, and from file to file.
-pub data Session { memory: Memory = Memory {}, has_input_ended: Bool = false }
+pub data Session {
+  memory: Memory = Memory {},
+  has_input_ended: Bool = false,
+  real_path: Text = "",        // of the file that she's being asked about
+  skipped: Set<Spot> = Set(),  // These come up again if their file is named twice.
+}
+
+fn Session.spot(self, entry: Entry, form: Translation) -> Spot {
+  Spot {
+    real_path: @real_path,
+    line: form.line,
+    context: entry.context,
+    singular: entry.singular,
+    keyword: form.keyword,
+  }
+}
 
 // What the run does before it reports.
 pub type Mode = check | fix | ask(Session)
@@ -28,23 +46,27 @@ spec fn is_sound(original: Original, translated: Message, numbered: Message) -> 
 // Returns the translation as she numbers it, now or earlier, or none if the choice stays open.
 fn Session.settle(
   edit self,
-  place: Str,
+  file_name: Str,
   entry: Entry,
+  form: Translation,
   original: Original,
   translated: Message,
   question: Question,
 ) -> Message? {
   claim if succeeds and result is some(numbered) { is_sound(original, translated, numbered) }
 
-  if @memory.recall(original, translated, question) is some(numbered) { return numbered }
+  if @memory.recall(original, translated, question) is some(numbered) {
+    return if @skipped.has(@spot(entry, form)) { none } else { numbered }
+  }
+
   if @has_input_ended { return none }
 
-  match asking.ask(place, entry, original, translated, question) {
+  match asking.ask("{file_name}:{form.line}", entry, original, translated, question) {
     :answered(answer) => {
       @memory.remember(memory.topic(original, translated, question), answer)
       return answer.numbered
     }
-    :skipped => {}
+    :skipped => @skipped.add(@spot(entry, form))
     :ended => @has_input_ended = true
   }
 
@@ -53,8 +75,9 @@ fn Session.settle(
 
 // Returns the translation as a repair or her answer numbers it, or none if it stays as it is.
 fn renumber(
-  place: Str,
+  file_name: Str,
   entry: Entry,
+  form: Translation,
   original: Original,
   translated: Message,
   edit mode: Mode,
@@ -66,7 +89,7 @@ fn renumber(
   claim if succeeds
       and result is some(numbered)
       and matching.has_open_choice(sources, translated.format.placeholders) {
-    any Session.settle(_, _, _, against, about, _) returned some(answer) {
+    any Session.settle(_, _, _, _, against, about, _) returned some(answer) {
       against == original and about == translated and answer == numbered
     }
   }
@@ -77,13 +100,14 @@ fn renumber(
   }
 
   :ask(session) = edit mode else return none
-  session.settle(place, entry, original, translated, try choices.question(original, translated))
+  question = try choices.question(original, translated)
+  session.settle(file_name, entry, form, original, translated, question)
 }
 
 fn new_text(file_name: Str, entry: Entry, form: Translation, edit mode: Mode) -> Text? {
   // It's this form that was numbered, against this entry's original.
   claim if succeeds and result is some(text) {
-    any renumber(_, _, source, message, _) returned some(made) {
+    any renumber(_, _, _, source, message, _) returned some(made) {
       made.text == text
         and message.text == form.text
         and any report.parse_original(asked) returned read { asked == entry and read == source }
@@ -93,7 +117,7 @@ fn new_text(file_name: Str, entry: Entry, form: Translation, edit mode: Mode) ->
   // Numbers can't mend these faults, and the report will show them.
   original = report.parse_original(entry) catch _ { return none }
   translated = report.parse_translation(entry, form) catch _ { return none }
-  numbered = try renumber("{file_name}:{form.line}", entry, original, translated, edit mode)
+  numbered = try renumber(file_name, entry, form, original, translated, edit mode)
   numbered.text
 }
 

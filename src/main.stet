@@ -99,6 +99,11 @@ fn check_unchanged(file: cli.File, source: Catalog) {
   }
 }
 
+// Every name for a file gives the same path. A pipe may have none, but it's only read once.
+fn real_path(file: cli.File) -> Text {
+  io.real_path(file.path()) catch _ { file.text() }
+}
+
 // Returns the entries that the file holds once any fixes have been saved.
 fn final_entries(file: cli.File, edit mode: Mode) -> List<Entry> {
   // What's saved is the file as it was read, with just the changes that were found for it.
@@ -131,6 +136,7 @@ fn final_entries(file: cli.File, edit mode: Mode) -> List<Entry> {
 
   source = read_catalog(file)
   if mode is :check { return source.entries }
+  if edit mode is :ask(session) { session.real_path = real_path(file) }
 
   file_name = printf.replace_control_chars(file.text())
   changes = fixes.find(file_name, source.entries, edit mode)

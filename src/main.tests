@@ -1524,3 +1524,23 @@ test "she's asked just what she hasn't answered" (opens: OpenFiles, lines: Lines
     for index, contents in saved { expect read_file("{index}.po") == contents }
   })
 }
+
+test "a skipped translation stays as it is, even if its file is named again" with scenarios {
+  command = "--ask de.po {each("de.po", "./de.po")} copy.po"
+  numbered = pair("%s to %s", "%2$s, %1$s")
+  with_tool(() => {
+    files: List<(Text, Text)> = [("de.po", twins + twins), ("copy.po", twins + twins)]
+    expect places_asked(run_across(command, files, "\n2 1\n").stdout) == ["de.po:2", "de.po:4"]
+    expect read_file("de.po") == twins + numbered
+    expect read_file("copy.po") == numbered + numbered
+  })
+}
+
+test "a skip leaves out just its own form, even if others share its line" with scenarios {
+  start = `msgid "one" msgid_plural "%s to %s" msgstr[0] "%s, %s"`
+  with_tool(() => {
+    write_file("de.po", start + ` msgstr[1] "%s, %s" msgstr[2] "%s, %s"`)
+    expect run_command("--ask de.po", input: "\n2 1\n").exit_code == 0
+    expect read_file("de.po") == start + ` msgstr[1] "%2$s, %1$s" msgstr[2] "%2$s, %1$s"`
+  })
+}

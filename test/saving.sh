@@ -45,6 +45,13 @@ expect_text 'nothing was saved'
 expect_text 'no more is asked'
 expect_text 'broken.po:5: fixed: "%2$s: %1$d"'
 
+# A skipped translation isn't filled in when a link leads back to its file.
+twins() { printf '%s\n' 'msgid "%s to %s"' 'msgstr "%s, %s"'; }
+{ twins; twins; } > files/skip.po
+ln -s ../files/skip.po links/skip.po
+printf '\n2 1\n' | "$PROGRAM" --ask files/skip.po links/skip.po > out
+expect_text 'links/skip.po: 2 passed (1 with warnings), 0 failed'
+
 # The most arguments that printf allows, all of them her choice. The last entry is a repeat.
 names=$(awk 'BEGIN { for (i = 0; i < 4096; i++) printf "%%s" }')
 printf 'msgid "%s"\nmsgstr "%s"\n' "$names" "$names" "$names" "a$names" "$names" "$names" > most.po
