@@ -55,6 +55,31 @@ fn Session.settle(
 ) -> Message? {
   claim if succeeds and result is some(numbered) { is_sound(original, translated, numbered) }
 
+  // The text is her answer to this question, or else one that she gave before on this topic.
+  spec topic = memory.topic(original, translated, question)
+  claim if succeeds and result is some(numbered) {
+    (any asking.ask(_, _, against, about, _) returned :answered(answer) {
+      against == original and about == translated and answer.numbered == numbered
+    }) or ((old @memory).answers.get(topic) is some(earlier) and earlier.text == numbered.text)
+  }
+
+  // She's asked just when there's no answer to recall, and the input hasn't ended.
+  claim (asking.ask called) == (not old @has_input_ended and Memory.recall returned none)
+
+  // An accepted answer is remembered in place of any earlier one, and nothing else is.
+  claim every asking.ask(_, _, _, _, _) returned reply {
+    if reply is :answered(answer) {
+      @memory.answers.get(topic) is some(kept)
+        and kept.numbers == answer.numbers
+        and kept.text == answer.numbered.text
+    }
+  }
+
+  claim every other: memory.Topic {
+    @memory.answers.get(other) == (old @memory).answers.get(other)
+      or (other == topic and asking.ask returned :answered(_))
+  }
+
   if @memory.recall(original, translated, question) is some(numbered) {
     return if @skipped.has(@spot(entry, form)) { none } else { numbered }
   }
@@ -91,6 +116,13 @@ fn renumber(
       and matching.has_open_choice(sources, translated.format.placeholders) {
     any Session.settle(_, _, _, _, against, about, _) returned some(answer) {
       against == original and about == translated and answer == numbered
+    }
+  }
+
+  // Without --ask, a new text can only be the repair.
+  claim if succeeds and result is some(numbered) and old mode is not :ask(_) {
+    any repairs.suggest(against, about) returned some(repair) {
+      against == original and about == translated and repair == numbered
     }
   }
 
