@@ -197,6 +197,7 @@ fn check_files(files: Files, is_quiet: Bool, first_mode: Mode) -> u8 {
 
   var exit_code = all_passed, mode = first_mode
   for file in files {
+    // Only --ask carries anything from one file to the next.
     invariant first_mode is :ask(_) or mode == first_mode
 
     file_code = check_file(file, is_quiet, edit mode) catch e {
