@@ -1544,3 +1544,78 @@ test "a skip leaves out just its own form, even if others share its line" with s
     expect read_file("de.po") == start + ` msgstr[1] "%2$s, %1$s" msgstr[2] "%2$s, %1$s"`
   })
 }
+
+test "a shared entry gets no question and no remembered answer" with scenarios {
+  contents = """
+    #, c-format
+    msgctxt "menu"
+    msgid "Copy %s to %s"
+    msgstr "Nach %s wird %s kopiert"
+
+    #, c-format, python-format
+    msgid "Copy %s to %s"
+    msgstr "Nach %s wird %s kopiert"
+
+    #, python-format, c-format
+    msgid "Rename %s to %s"
+    msgstr "%s in %s umbenennen"
+
+    """
+  stdout = """
+    de.po:4: which arguments go with "%s" and "%s"?
+      context:     "menu"
+      arguments:   "Copy %1$s to %2$s"
+      translation: "Nach %s wird %s kopiert"
+
+    de.po:4: fixed: "Nach %2$s wird %1$s kopiert"
+
+    de.po:8: warning: nothing shows which argument goes with "%s" and "%s"; choose by writing 1$ or 2$ after the %
+    de.po:8: warning: the entry is also python-format, which numbers could break
+      original:    "Copy %s to %s"
+      translation: "Nach %s wird %s kopiert"
+      arguments:   "Copy %1$s to %2$s"
+
+    de.po:12: warning: nothing shows which argument goes with "%s" and "%s"; choose by writing 1$ or 2$ after the %
+    de.po:12: warning: the entry is also python-format, which numbers could break
+      original:    "Rename %s to %s"
+      translation: "%s in %s umbenennen"
+      arguments:   "Rename %1$s to %2$s"
+
+    de.po: 3 passed (2 with warnings), 0 failed
+
+    """
+  with_tool(() => {
+    expect run_asking("--ask de.po", contents, "2 1\n1 2\n") == CommandResult { stdout }
+  })
+}
+
+test "a shared entry gets no repair, and its warning names the first other format" with scenarios {
+  contents = """
+    #, c-format, lua-format, python-format
+    msgid "%d files in %s"
+    msgstr "In %s: %d Dateien"
+
+    #, c-format, no-python-format
+    msgid "%d links in %s"
+    msgstr "In %s: %d Links"
+
+    #, c-format, python-format
+    msgid "Open %s"
+    msgstr "%s öffnen"
+
+    """
+  stdout = """
+    de.po:7: fixed: "In %2$s: %1$d Links"
+
+    de.po:3: error: it reads argument 1 as a string, but the program passes an int
+    de.po:3: warning: the entry is also lua-format, which numbers could break
+      original:    "%d files in %s"
+      translation: "In %s: %d Dateien"
+
+    de.po: 2 passed, 1 failed
+
+    """
+  with_tool(() => {
+    expect run_asking("--fix de.po", contents, "") == CommandResult { exit_code: 1, stdout }
+  })
+}
