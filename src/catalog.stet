@@ -22,6 +22,14 @@ pub fn Entry.is_translated(self) -> Bool { @translations.any(form => not form.te
 const c_flags: List<Text> = ["c-format", "possible-c-format"]
 const not_c_flags: List<Text> = ["no-c-format", "impossible-c-format"]
 
+// A flag such as no-python-format only says what the entry isn't.
+fn names_other_format(flag: Str) -> Bool {
+  flag.ends_with("-format")
+    and not c_flags.has(flag)
+    and not flag.starts_with("no-")
+    and not flag.starts_with("impossible-")
+}
+
 // An entry with no flag counts as a printf format, since a program may well print it as one.
 pub fn Entry.is_printf(self) -> Bool {
   // Only a flag about its format excuses it, and none does if it's also flagged as C's.
@@ -29,13 +37,12 @@ pub fn Entry.is_printf(self) -> Bool {
 
   if @flags.any(flag => c_flags.has(flag)) { return true }
   if @flags.any(flag => not_c_flags.has(flag)) { return false }
+  not @flags.any(flag => names_other_format(flag))
+}
 
-  // A flag such as no-python-format only says what the entry isn't.
-  not @flags.any(flag => {
-    flag.ends_with("-format")
-      and not flag.starts_with("no-")
-      and not flag.starts_with("impossible-")
-  })
+// Whether it's checked as C's, though a flag says that another language prints it too.
+pub spec fn Entry.is_shared(self) -> Bool {
+  @is_printf() and any flag in @flags { names_other_format(flag) }
 }
 
 // Each letter after a backslash stands for the byte at the same place in `escaped_bytes`.

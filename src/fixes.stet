@@ -155,11 +155,13 @@ fn new_text(file_name: Str, entry: Entry, form: Translation, edit mode: Mode) ->
 
 // Returns the changes in file order.
 pub fn find(file_name: Str, entries: [Entry], edit mode: Mode) -> List<Change> {
-  // Each change is to a form that's checked, and has the text that was worked out for that form.
+  // Each change is to a form that's checked and isn't shared, and has the text that was worked out
+  // for that form.
   claim if succeeds {
     every change in result {
       any new_text(_, entry, form, _) returned some(text) {
         entries.has(entry)
+          and not entry.is_shared()
           and report.forms_to_check(entry).has(form)
           and form == change.form
           and text == change.text
@@ -167,6 +169,7 @@ pub fn find(file_name: Str, entries: [Entry], edit mode: Mode) -> List<Change> {
     }
   }
 
+  claim before asking.ask(_, entry, _, _, _) { not entry.is_shared() }
   claim old mode is :ask(_) or (mode == old mode and io.read_stdin_line never called)
 
   var changes = List<Change>()

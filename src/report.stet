@@ -195,6 +195,9 @@ fn Report.check_translation(edit self, entry: Entry, translation: Translation) {
 
   claim @failed > old @failed or is_intact(entry, translation)
 
+  // A shared entry is never offered a repair.
+  claim before Report.add_detail(_, label, _) { label != "repair" or not entry.is_shared() }
+
   original = parse_original(entry) catch fault {
     @failed += 1
     @add_heading(translation, "error", "in the original, {explain.describe_fault(fault)}")
