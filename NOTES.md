@@ -14,9 +14,11 @@
 8. Every translation that's written passes the check, so a second `--fix` changes nothing.
 9. A choice that's mine is written only as I answered it.
 10. Every translation that's filled in from an earlier answer is listed as fixed. Without `--ask`, none is.
+11. No shared entry is ever changed or offered a repair.
 
 ## Other rules
 - Every entry is checked, even a fuzzy one or one with no flag. The exceptions are the header, an obsolete or untranslated entry, and one that's flagged `no-c-format` or as another language's format. Any `c-format` flag outweighs those.
+- An entry is shared if it's checked, but also has a flag that would have it skipped as another language's format. `possible-python-format`, `objc-format` and a mistyped `C-format` all count.
 - Flags are read as gettext reads them: after `#,` or `#!`, and parted by commas or blanks.
 - A translation shows only its first error. If the original is at fault, the translation fails too, since it can't be checked.
 - Types are C's own, so `%d` and `%u` differ, as do `%ld` and `%lld`. `%d` and `%i` are the same, as are `%u` and `%x`.

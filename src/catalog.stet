@@ -30,6 +30,11 @@ fn names_other_format(flag: Str) -> Bool {
     and not flag.starts_with("impossible-")
 }
 
+// Returns the first flag that says that another language prints it.
+pub fn Entry.other_format(self) -> Text? {
+  try @flags.first_where(flag => names_other_format(flag))
+}
+
 // An entry with no flag counts as a printf format, since a program may well print it as one.
 pub fn Entry.is_printf(self) -> Bool {
   // Only a flag about its format excuses it, and none does if it's also flagged as C's.
@@ -37,7 +42,7 @@ pub fn Entry.is_printf(self) -> Bool {
 
   if @flags.any(flag => c_flags.has(flag)) { return true }
   if @flags.any(flag => not_c_flags.has(flag)) { return false }
-  not @flags.any(flag => names_other_format(flag))
+  @other_format() is none
 }
 
 // Whether it's checked as C's, though a flag says that another language prints it too.

@@ -1,4 +1,5 @@
 // Puts each finding into a translator's words.
+import printf
 import ./catalog { quote }
 import ./choices { Refusal }
 import ./compare { Fault }
@@ -100,6 +101,10 @@ pub fn describe_warning(warning: Warning) -> Text {
         + "which is safe only if the program's string has an end marker"
     }
   }
+}
+
+pub fn describe_sharing(flag: Str) -> Text {
+  "the entry is also {printf.replace_control_chars(flag)}, which numbers could break"
 }
 
 pub fn describe_question(written: [Text]) -> Text {

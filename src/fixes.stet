@@ -175,6 +175,8 @@ pub fn find(file_name: Str, entries: [Entry], edit mode: Mode) -> List<Change> {
   var changes = List<Change>()
   for entry in entries {
     if entry.is_header() or not entry.is_translated() or not entry.is_printf() { continue }
+    if entry.other_format() is not none { continue }  // Its other language may have no `N$`.
+
     for form in entry.translations {
       if new_text(file_name, entry, form, edit mode) is some(text) {
         changes.push(Change { form, text })

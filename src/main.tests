@@ -1619,3 +1619,52 @@ test "a shared entry gets no repair, and its warning names the first other forma
     expect run_asking("--fix de.po", contents, "") == CommandResult { exit_code: 1, stdout }
   })
 }
+
+table Sharing | flags: Str                              | named: Str {
+  after       | "c-format, python-format"               | "python-format"
+  before      | "lua-format sh-format c-format"         | "lua-format"
+  possible    | "possible-c-format, possible-qt-format" | "possible-qt-format"
+  two_lines   | "objc-format\n#, c-format"              | "objc-format"
+  denied      | "no-sh-format, impossible-qt-format, awk-format, c-format" | "awk-format"
+}
+
+// Returns what the report on some entries becomes once they're shared.
+fn shared_report(report: Str, flag: Str) -> Text {
+  findings = report.split_text("\n\n").map(finding => {
+    if not finding.contains("  repair:") and not finding.contains("nothing shows") {
+      return Text(finding)
+    }
+
+    lines = finding.lines().filter(line => not line.contains(" repair"))
+    headings = lines.filter(line => not line.starts_with(" ")).join("\n")
+    details = lines.filter(line => line.starts_with(" ")).join("\n")
+    place = finding.cut(' ').0
+    "{headings}\n{place} warning: the entry is also {flag}, which numbers could break\n{details}"
+  })
+
+  findings.join("\n\n")
+}
+
+test "a shared entry has the same verdict, but is never numbered" (drafts: Drafts, sharing: Sharing)
+    with scenarios {
+  entries = draft_catalog(drafts.map(draft => Draft { ..draft, preamble: :nothing }))
+    + pair("%d: %.4s", "%s: %d")
+    + pair("%.4s", "%s")
+    + twins
+  contents = entries.replace("msgid ", "#, {sharing.flags}\nmsgid ")
+  blank_lines = "\n".repeat(sharing.flags.count("\n"))
+  with_tool(() => {
+    alone = run_on(entries.replace("msgid ", "{blank_lines}#, c-format\nmsgid "))
+    stdout = shared_report(alone.stdout, sharing.named)
+    for option in ["", "--fix", "--ask"] {
+      expect run_asking("{option} de.po", contents, "=\n") == CommandResult { ..alone, stdout }
+    }
+  })
+}
+
+test "a flag can't put a control character in the report" with scenarios {
+  with_tool(() => {
+    stdout = run_on("#, c-format, \x1b[2J-format\n" + twins).stdout
+    expect stdout.contains("[2J-format, which numbers could break") and not stdout.has(0x1b)
+  })
+}

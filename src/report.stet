@@ -160,8 +160,13 @@ fn Report.check_messages(
     @add_heading(translation, "warning", explain.describe_warning(warning))
   }
 
+  var suggested = if outcome.fault is none { none } else { repairs.suggest(original, translated) }
+  if entry.other_format() is some(flag) and (suggested is not none or outcome.has_ambiguity()) {
+    @add_heading(translation, "warning", explain.describe_sharing(flag))
+    suggested = none
+  }
+
   // She may hand a repair in without checking again, so it comes with its own warnings.
-  suggested = if outcome.fault is none { none } else { repairs.suggest(original, translated) }
   if suggested is some(repair) {
     for warning in review.review(original, repair).warnings {
       @add_heading(translation, "warning", "in the repair, {explain.describe_warning(warning)}")
