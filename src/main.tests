@@ -1668,3 +1668,55 @@ test "a flag can't put a control character in the report" with scenarios {
     expect stdout.contains("[2J-format, which numbers could break") and not stdout.has(0x1b)
   })
 }
+
+test "a refused line from a pipe doesn't take the next question's answer" with scenarios {
+  contents = """
+    #, c-format
+    msgid "Copy %s to %s"
+    msgstr "Nach %s wird %s kopiert"
+
+    #, c-format
+    msgid "%s to %s"
+    msgstr "nach %s"
+
+    #, c-format
+    msgid "Rename %s to %s"
+    msgstr "%s in %s umbenennen"
+
+    """
+  stdout = """
+    de.po:3: which arguments go with "%s" and "%s"?
+      arguments:   "Copy %1$s to %2$s"
+      translation: "Nach %s wird %s kopiert"
+      refused:     give each placeholder one of its arguments
+
+    de.po:7: which arguments go with "%s"?
+      arguments:   "%1$s to %2$s"
+      translation: "nach %s"
+      refused:     it leaves out argument 2
+
+    de.po:11: which arguments go with "%s" and "%s"?
+      arguments:   "Rename %1$s to %2$s"
+      translation: "%s in %s umbenennen"
+
+    de.po:11: fixed: "%1$s in %2$s umbenennen"
+
+    de.po:3: warning: nothing shows which argument goes with "%s" and "%s"; choose by writing 1$ or 2$ after the %
+      original:    "Copy %s to %s"
+      translation: "Nach %s wird %s kopiert"
+      arguments:   "Copy %1$s to %2$s"
+
+    de.po:7: error: it leaves out argument 2
+    de.po:7: warning: nothing shows which argument goes with "%s"; choose by writing 1$ or 2$ after the %
+      original:    "%s to %s"
+      translation: "nach %s"
+      arguments:   "%1$s to %2$s"
+
+    de.po: 2 passed (1 with warnings), 1 failed
+
+    """
+  with_tool(() => {
+    expect run_asking("--ask de.po", contents, "2,1\n=\n1 2\n")
+      == CommandResult { exit_code: 1, stdout }
+  })
+}
