@@ -58,6 +58,11 @@ pub fn ask(
     any question_text(_, _, _, _, _) returned text { io.write_stdout(text) returned _ }
   }
 
+  // Unless she's at a terminal, each question takes just one line, so the two stay in step.
+  claim if succeeds {
+    io.read_stdin_line.calls.size == 1 or Terminal.is_terminal(of: :input) returned true
+  }
+
   // The answer is what a line that she typed makes of this translation.
   claim if succeeds and result is :answered(answer) {
     any Question.answer(asked, source, written, line) returned made {

@@ -6,6 +6,7 @@ import file_changes { Snapshot }
 import io
 import printf
 import system
+import ./asking
 import ./catalog { Catalog, Entry }
 import ./fixes { Mode }
 import ./report { Report }
@@ -218,6 +219,9 @@ claim never uses save_catalog except [final_entries]
 claim before save_catalog(_, _, _) {
   any cli.read<Options>(_, _, _, _, _) returned options { options.fix or options.ask }
 }
+
+// Only a question takes a line of the input.
+claim never uses Stdin except [asking.ask]
 
 fn main() -> u8 {
   // The exit code is that of checking the files that were named.
