@@ -34,12 +34,15 @@ fn read_line() -> List<u8>? {
 
 fn read_reply(original: Original, translation: Message, question: Question) -> Reply {
   loop {
+    invariant io.read_stdin_line never called or Terminal.is_terminal(of: :input) returned true
+
     line = read_line() else return :ended
     if line.trim().is_empty() { return :skipped }
 
     answer = question.answer(original, translation, line) catch Refusal(refusal) {
       io.write_stdout(explain.detail("refused", explain.describe_refusal(refusal)))
-      continue
+      if Terminal.is_terminal(:input) { continue }
+      return :skipped  // The next line was written for the next question.
     }
 
     return :answered(answer)

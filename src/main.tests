@@ -891,15 +891,20 @@ test "--ask settles what --fix left open, and then has nothing to ask" with scen
 }
 
 // Runs the command on de.po, which then has to hold just the changes that are shown.
-fn run_asking(command: Str, contents: Str, input: Str) -> CommandResult {
+fn run_asking(
+  command: Str,
+  contents: Str,
+  input: Str,
+  has_terminal: Bool = false,
+) -> CommandResult {
   write_file("de.po", contents)
-  outcome = run_command(command, input)
+  outcome = run_command(command, input, has_terminal: has_terminal)
   fixed_lines = outcome.stdout.lines().filter(line => line.contains(": fixed: "))
   expect read_file("de.po") == with_pasted(contents, fixed_lines.map(line => Text(line)))
   outcome
 }
 
-test "a wrong answer is refused, and another is read" with scenarios {
+test "a wrong answer is refused, and another is read only at a terminal" with scenarios {
   contents = """
     #, c-format
     msgctxt "menu"
@@ -923,9 +928,27 @@ test "a wrong answer is refused, and another is read" with scenarios {
     de.po: 1 passed, 0 failed
 
     """
+  piped_stdout = """
+    de.po:4: which arguments go with "%s" and "%s"?
+      context:     "menu"
+      arguments:   "Move %1$s to %2$s in %3$d steps"
+      translation: "Nach %s kommt %s in %d Schritten"
+      refused:     give each placeholder one of its arguments
+
+    de.po:4: warning: nothing shows which argument goes with "%s" and "%s"; choose by writing 1$ or 2$ after the %
+      context:     "menu"
+      original:    "Move %s to %s in %d steps"
+      translation: "Nach %s kommt %s in %d Schritten"
+      arguments:   "Move %1$s to %2$s in %3$d steps"
+
+    de.po: 1 passed (1 with warnings), 0 failed
+
+    """
+  input = "2\n2 1 3\n3 1\nja\n1 1\n 2  1 \n"
   with_tool(() => {
-    expect run_asking("--ask de.po", contents, "2\n2 1 3\n3 1\nja\n1 1\n 2  1 \n")
+    expect run_asking("--ask de.po", contents, input, has_terminal: true)
       == CommandResult { stdout }
+    expect run_asking("--ask de.po", contents, input) == CommandResult { stdout: piped_stdout }
   })
 }
 
@@ -1024,9 +1047,49 @@ test "stars follow their values, and a plural's forms are asked about one by one
     de.po: 3 passed (1 with warnings), 1 failed
 
     """
+  piped_stdout = """
+    de.po:3: which arguments go with "%.*s" and "%.*s"?
+      arguments:   "%2$.*1$s before %4$.*3$s"
+      translation: "%.*s nach %.*s"
+
+    de.po:12: which arguments go with "%d"?
+      arguments:   "%1$d of %2$d files"
+      translation: "%d von einer Datei"
+      refused:     it leaves out argument 1
+
+    de.po:13: which arguments go with "%d" and "%d"?
+      arguments:   "%1$d of %2$d files"
+      translation: "Von %d Dateien %d"
+      refused:     give each placeholder one of its arguments
+
+    de.po:3: fixed: "%4$.*3$s nach %2$.*1$s"
+
+    de.po:7: error: it reads argument 1 as an int, but the program passes a string
+    de.po:7: warning: nothing shows which argument goes with "%*s" and "%*s"; choose by writing 1$ after the %, and its own number after each *
+      original:    "%1$*2$s or %1$*3$s"
+      translation: "%*s oder %*s"
+      arguments:   "%1$*2$s or %1$*3$s"
+
+    de.po:12: warning: nothing shows which argument goes with "%d"; choose by writing 1$ or 2$ after the %
+    de.po:12: warning: it leaves out argument 2, which is right only if this form is for just one number
+      original:    "%d of %d files"
+      translation: "%d von einer Datei"
+      arguments:   "%1$d of %2$d files"
+
+    de.po:13: warning: nothing shows which argument goes with "%d" and "%d"; choose by writing 1$ or 2$ after the %
+      original:    "%d of %d files"
+      translation: "Von %d Dateien %d"
+      arguments:   "%1$d of %2$d files"
+
+    de.po: 3 passed (2 with warnings), 1 failed
+
+    """
+  input = "4 2\n2\n1\n2 1\n"
   with_tool(() => {
-    expect run_asking("--ask de.po", contents, "4 2\n2\n1\n2 1\n")
+    expect run_asking("--ask de.po", contents, input, has_terminal: true)
       == CommandResult { exit_code: 1, stdout }
+    expect run_asking("--ask de.po", contents, input)
+      == CommandResult { exit_code: 1, stdout: piped_stdout }
   })
 }
 
@@ -1058,7 +1121,7 @@ test "answers go on from file to file, and the repairs go on after they end" wit
 test "she sees a question and a refusal before she has to type" with scenarios {
   with_tool(() => {
     write_file("de.po", moved + twins)
-    process = start_command("--ask de.po")
+    process = start_command("--ask de.po", has_piped_output: each(false, true), has_terminal: true)
     expect becomes_true(1s, () => process.stdout() == twins_question("de.po:4"))
 
     process.type_text("1 1\n")
@@ -1100,12 +1163,15 @@ test "nothing is saved if she can't see the question" with scenarios {
 
 type Typed = List<u8> where it.size <= 20
 
-test "whatever she types, what's written passes and is listed" (drafts: Drafts, typed: Typed)
-    with scenarios {
+test "whatever she types, what's written passes and is listed" (
+  drafts: Drafts,
+  typed: Typed,
+  has_terminal: Bool,
+) with scenarios {
   lines = ["=", "", "3 2", "2 3", "2", "3", "2 2", "1 3"]
   input = typed.map(index => "{lines[Int(index) % lines.size]}\n").join("")
   with_tool(() => {
-    outcome = run_asking("--ask de.po", draft_catalog(drafts), input)
+    outcome = run_asking("--ask de.po", draft_catalog(drafts), input, has_terminal)
     later = run_command("--fix de.po")
     expect not later.stdout.contains(": fixed: ")
     expect outcome.exit_code == later.exit_code and outcome.stdout.ends_with(later.stdout)
@@ -1119,9 +1185,14 @@ test "whatever she types, what's written passes and is listed" (drafts: Drafts, 
 }
 
 // Runs the command on these files, each of which then has to hold just the changes that are shown.
-fn run_across(command: Str, files: [(Text, Text)], input: Str) -> CommandResult {
+fn run_across(
+  command: Str,
+  files: [(Text, Text)],
+  input: Str,
+  has_terminal: Bool = false,
+) -> CommandResult {
   for (name, contents) in files { write_file(name, contents) }
-  outcome = run_command(command, input)
+  outcome = run_command(command, input, has_terminal: has_terminal)
   for (name, contents) in files {
     fixed_lines = outcome.stdout.lines()
       .filter(line => line.starts_with("{name}:") and line.contains(": fixed: "))
@@ -1286,11 +1357,69 @@ test "neither a refusal nor a skip is remembered, and the next run remembers not
     de.po: 3 passed (1 with warnings), 0 failed
 
     """
+  piped_stdout = """
+    de.po:4: which arguments go with "%s" and "%s"?
+      context:     "menu"
+      arguments:   "Copy %1$s to %2$s"
+      translation: "Nach %s wird %s kopiert"
+      refused:     give each placeholder one of its arguments
+
+    de.po:9: which arguments go with "%s" and "%s"?
+      context:     "button"
+      arguments:   "Copy %1$s to %2$s"
+      translation: "Nach %s wird %s kopiert"
+
+    de.po:14: which arguments go with "%s" and "%s"?
+      context:     "tooltip"
+      arguments:   "Copy %1$s to %2$s"
+      translation: "Nach %s wird %s kopiert"
+
+    de.po:14: fixed: "Nach %2$s wird %1$s kopiert"
+
+    de.po:4: warning: nothing shows which argument goes with "%s" and "%s"; choose by writing 1$ or 2$ after the %
+      context:     "menu"
+      original:    "Copy %s to %s"
+      translation: "Nach %s wird %s kopiert"
+      arguments:   "Copy %1$s to %2$s"
+
+    de.po:9: warning: nothing shows which argument goes with "%s" and "%s"; choose by writing 1$ or 2$ after the %
+      context:     "button"
+      original:    "Copy %s to %s"
+      translation: "Nach %s wird %s kopiert"
+      arguments:   "Copy %1$s to %2$s"
+
+    de.po: 3 passed (2 with warnings), 0 failed
+
+    """
+  next_piped_stdout = """
+    de.po:4: which arguments go with "%s" and "%s"?
+      context:     "menu"
+      arguments:   "Copy %1$s to %2$s"
+      translation: "Nach %s wird %s kopiert"
+
+    de.po:4: warning: nothing shows which argument goes with "%s" and "%s"; choose by writing 1$ or 2$ after the %
+      context:     "menu"
+      original:    "Copy %s to %s"
+      translation: "Nach %s wird %s kopiert"
+      arguments:   "Copy %1$s to %2$s"
+
+    de.po:9: warning: nothing shows which argument goes with "%s" and "%s"; choose by writing 1$ or 2$ after the %
+      context:     "button"
+      original:    "Copy %s to %s"
+      translation: "Nach %s wird %s kopiert"
+      arguments:   "Copy %1$s to %2$s"
+
+    de.po: 3 passed (2 with warnings), 0 failed
+
+    """
+  (has_terminal, first, next) =
+    each((true, stdout, next_stdout), (false, piped_stdout, next_piped_stdout))
   with_tool(() => {
-    expect run_asking("--ask de.po", contents, "3 1\n\n2 1\n") == CommandResult { stdout }
+    expect run_asking("--ask de.po", contents, "3 1\n\n2 1\n", has_terminal)
+      == CommandResult { stdout: first }
 
     saved = read_file("de.po")
-    expect run_command("--ask de.po") == CommandResult { stdout: next_stdout }
+    expect run_command("--ask de.po", has_terminal: has_terminal) == CommandResult { stdout: next }
     expect read_file("de.po") == saved
   })
 }
@@ -1490,7 +1619,11 @@ fn Open.entry(self, numbers: Str) -> Text {
   "msgctxt \"menu\" msgid \"one\" msgid_plural \"{original}\"\nmsgstr[0] \"{text}\"\n"
 }
 
-test "she's asked just what she hasn't answered" (opens: OpenFiles, lines: Lines) with scenarios {
+test "she's asked just what she hasn't answered" (
+  opens: OpenFiles,
+  lines: Lines,
+  has_terminal: Bool,
+) with scenarios {
   var command = "--ask", files = List<(Text, Text)>(), saved = List<Text>(), asked = List<Text>()
   var unread = lines.reversed(), has_ended = false
   var answers = Map<(Bool, Bool), Text>()
@@ -1502,11 +1635,18 @@ test "she's asked just what she hasn't answered" (opens: OpenFiles, lines: Lines
       if not open.accepts(numbers) {
         numbers = ""
         if not has_ended { asked.push("{index}.po:{2 * position + 2}") }
-        while unread.last() is some(line) and line != :skip and not open.accepts(line.numbers) {
+        while has_terminal
+            and unread.last() is some(line)
+            and line != :skip
+            and not open.accepts(line.numbers) {
           _ = unread.pop()
         }
 
-        if unread.pop() is some(line) { numbers = line.numbers } else { has_ended = true }
+        if unread.pop() is some(line) {
+          if open.accepts(line.numbers) { numbers = line.numbers }
+        } else {
+          has_ended = true
+        }
       }
 
       if not numbers.is_empty() { answers[message] = numbers }
@@ -1519,7 +1659,7 @@ test "she's asked just what she hasn't answered" (opens: OpenFiles, lines: Lines
   }
 
   with_tool(() => {
-    outcome = run_across(command, files, lines.map(line => "{line.text}\n").join(""))
+    outcome = run_across(command, files, lines.map(line => "{line.text}\n").join(""), has_terminal)
     expect outcome.exit_code == 0 and places_asked(outcome.stdout) == asked
     for index, contents in saved { expect read_file("{index}.po") == contents }
   })
@@ -1527,10 +1667,11 @@ test "she's asked just what she hasn't answered" (opens: OpenFiles, lines: Lines
 
 test "a skipped translation stays as it is, even if its file is named again" with scenarios {
   command = "--ask de.po {each("de.po", "./de.po")} copy.po"
+  input = each("\n2 1\n", "2,1\n2 1\n")  // A refused line from a pipe is a skip too.
   numbered = pair("%s to %s", "%2$s, %1$s")
   with_tool(() => {
     files: List<(Text, Text)> = [("de.po", twins + twins), ("copy.po", twins + twins)]
-    expect places_asked(run_across(command, files, "\n2 1\n").stdout) == ["de.po:2", "de.po:4"]
+    expect places_asked(run_across(command, files, input).stdout) == ["de.po:2", "de.po:4"]
     expect read_file("de.po") == twins + numbered
     expect read_file("copy.po") == numbered + numbered
   })
@@ -1718,5 +1859,15 @@ test "a refused line from a pipe doesn't take the next question's answer" with s
   with_tool(() => {
     expect run_asking("--ask de.po", contents, "2,1\n=\n1 2\n")
       == CommandResult { exit_code: 1, stdout }
+  })
+}
+
+test "piped lines stay in step even if the questions go to a terminal" with scenarios {
+  other = pair("%s or %s", "%s, %s")
+  with_tool(() => {
+    write_file("de.po", twins + other)
+    process = start_command("--ask de.po", piped_input: "2,1\n1 2\n", has_terminal: true)
+    expect process.wait_for_exit(1m) == 0
+    expect read_file("de.po") == twins + pair("%s or %s", "%1$s, %2$s")
   })
 }

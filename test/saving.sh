@@ -52,6 +52,11 @@ ln -s ../files/skip.po links/skip.po
 printf '\n2 1\n' | "$PROGRAM" --ask files/skip.po links/skip.po > out
 expect_text 'links/skip.po: 2 passed (1 with warnings), 0 failed'
 
+# An endless pipe gets past a question that has no good answer.
+{ printf '%s\n' 'msgid "%s or %s"' 'msgstr "oder %s"'; twins; } > endless.po
+yes = | "$PROGRAM" --ask endless.po | head -n 100 > out
+expect_text 'endless.po:4: fixed: "%1$s, %2$s"'
+
 # The most arguments that printf allows, all of them her choice. The last entry is a repeat.
 names=$(awk 'BEGIN { for (i = 0; i < 4096; i++) printf "%%s" }')
 printf 'msgid "%s"\nmsgstr "%s"\n' "$names" "$names" "$names" "a$names" "$names" "$names" > most.po
