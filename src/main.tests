@@ -1871,3 +1871,69 @@ test "piped lines stay in step even if the questions go to a terminal" with scen
     expect read_file("de.po") == twins + pair("%s or %s", "%1$s, %2$s")
   })
 }
+
+test "a number in the wrong place fails, with no warning, repair or question" with scenarios {
+  contents = """
+    #, c-format
+    msgid "%d files in %s"
+    msgstr "In %s$2 sind %d$1 Dateien"
+
+    #, c-format
+    msgid "no %s in %s"
+    msgstr "2$%s hat kein 1$%s"
+
+    #, c-format
+    msgid "%1$d links in %2$s"
+    msgstr "In %2$s$2 sind %1$d Links"
+
+    """
+  stdout = """
+    de.po:3: error: it has a number in the wrong place; write it after the %, as in %2$s
+      original:    "%d files in %s"
+      translation: "In %s$2 sind %d$1 Dateien"
+
+    de.po:7: error: it has a number in the wrong place; write it after the %, as in %2$s
+      original:    "no %s in %s"
+      translation: "2$%s hat kein 1$%s"
+
+    de.po:11: error: it has a number in the wrong place; write it after the %, as in %2$s
+      original:    "%1$d links in %2$s"
+      translation: "In %2$s$2 sind %1$d Links"
+
+    de.po: 0 passed, 3 failed
+
+    """
+  with_tool(() => {
+    expect run_asking("--ask de.po", contents, "2 1\n") == CommandResult { exit_code: 1, stdout }
+  })
+}
+
+test "a price or a width isn't taken for a number in the wrong place" with scenarios {
+  contents = """
+    #, c-format
+    msgid "%d items at $5 in %s"
+    msgstr "%s: %d$5-Artikel"
+
+    #, c-format
+    msgid "%.2f dollars"
+    msgstr "%.2f$"
+
+    #, c-format
+    msgid "%s costs 5 dollars"
+    msgstr "%s kostet $5"
+
+    #, c-format
+    msgid "Code %s"
+    msgstr "Code %2s"
+
+    """
+  stdout = """
+    de.po:3: fixed: "%2$s: %1$d$5-Artikel"
+
+    de.po: 4 passed, 0 failed
+
+    """
+  with_tool(() => {
+    expect run_asking("--fix de.po", contents, "") == CommandResult { stdout }
+  })
+}
