@@ -1937,3 +1937,65 @@ test "a price or a width isn't taken for a number in the wrong place" with scena
     expect run_asking("--fix de.po", contents, "") == CommandResult { stdout }
   })
 }
+
+table Bit      | text: Str    | is_placeholder: Bool {
+  count        | "%d"         | true
+  name         | "%s"         | true
+  numbered     | "%2$s"       | true
+  wide         | "%2s"        | true
+  macro        | "%<PRIdMAX>" | true
+  percent      | "%%"         | false
+  error_text   | "%m"         | false
+  dollar       | "$"          | false
+  digit        | "9"          | false
+  dollar_digit | "$0"         | false
+  digit_dollar | "2$"         | false
+  word         | "ü"          | false
+}
+
+table Priced | source: Str                              | has_dollar: Bool {
+  plain      | `"%d in %s"`                             | false
+  twins      | `"%s in %s"`                             | false
+  numbered   | `"%1$d in %2$s"`                         | false
+  first      | `"US$ %d in %s"`                         | true
+  between    | `"%s$%s"`                                | true
+  last       | `"%d in %s for $"`                       | true
+  singular   | `"$%d in %s" msgid_plural "%d in %s"`    | false
+  plural     | `"%d in %s" msgid_plural "%d in %s: $5"` | true
+}
+
+type Bits = List<Bit> where it.size <= 6
+
+// This model knows which bits are placeholders, so it needs no scan.
+fn has_number_beside(bits: [Bit]) -> Bool {
+  outline = bits.map(bit => if bit.is_placeholder { "P" } else { Text(bit.text) }).join("")
+  "0123456789".chars.any(digit => outline.contains("P${digit}") or outline.contains("{digit}$P"))
+}
+
+test "a number beside a placeholder fails, and any other $ is just wording" (
+  bits: Bits,
+  priced: Priced,
+) with scenarios {
+  keyword = if priced.source.contains("msgid_plural") { "msgstr[0]" } else { "msgstr" }
+  start = "#, c-format\nmsgid {priced.source}\n{keyword}"
+  text = bits.map(bit => Text(bit.text)).join("")
+  with_tool(() => {
+    outcome = run_asking("--ask de.po", "{start} \"{text}\"\n", "=\n")
+    if has_number_beside(bits) and not priced.has_dollar {
+      expect outcome.exit_code == 1
+      expect outcome.stdout.lines().filter(line => not line.starts_with("  original:")) == [
+        "de.po:3: error: it has a number in the wrong place; write it after the %, as in %2$s",
+        "  translation: \"{text}\"",
+        "",
+        "de.po: 0 passed, 1 failed",
+      ]
+    } else {
+      disguised = bits.map(bit => {
+        if bit.is_placeholder { Text(bit.text) } else { bit.text.replace("$", "&") }
+      })
+
+      usual = run_asking("--ask de.po", "{start} \"{disguised.join("")}\"\n", "=\n")
+      expect outcome == CommandResult { ..usual, stdout: usual.stdout.replace("&", "$") }
+    }
+  })
+}
