@@ -22,6 +22,7 @@
 - An entry is shared if it's checked, but also has a flag that would have it skipped as another language's format. `possible-python-format`, `objc-format` and a mistyped `C-format` all count.
 - Flags are read as gettext reads them: after `#,` or `#!`, and parted by commas or blanks.
 - A translation shows only its first error. If the original is at fault, the translation fails too, since it can't be checked.
+- A number in the wrong place is shown in place of any mismatch with the original, even mixed numbering or a stray percent sign. A message that can't be read, or a macro that gettext won't expand, still comes first.
 - Types are C's own, so `%d` and `%u` differ, as do `%ld` and `%lld`. `%d` and `%i` are the same, as are `%u` and `%x`.
 - Three things show which placeholder is which, after its type: her own numbers, unless one of them is wrong; its letter; and its whole spelling. A letter or a spelling counts only if she uses none more often than the original does, among all that it would tell apart. Order never counts.
 - A number after the `%` counts even if its `*` has none yet, unless it could then mean two different stars, which makes it as good as wrong. A number on the `*` alone shows nothing.

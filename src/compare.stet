@@ -6,6 +6,7 @@ import ./messages { Message, Unreadable }
 pub type Fault =
   | empty_form
   | unreadable(Unreadable)
+  | misplaced_number
   | mixed_numbering
   | two_types(read: Read, other: Kind)
   | stray_percent(written: Text)
@@ -78,9 +79,15 @@ spec fn has_space_flag(message: Message) -> Bool {
     or any written in message.format.error_texts { written.has(' ') }
 }
 
+// printf would print the `$2` of `%s$2`. If the original has a $ of its own, it may be a price.
+pub fn misplaces_number(original: Original, translation: Message) -> Bool {
+  translation.format.has_number_in_wording() and not original.message.format.has_dollar_in_wording()
+}
+
 // All that the comparison asks of a translation.
 pub spec fn is_safe(original: Original, translation: Message) -> Bool {
-  not is_mixed(translation)
+  not misplaces_number(original, translation)
+    and not is_mixed(translation)
     and (every read in translation.reads { is_passed(original, read) })
     and (every source in original.message.reads {
       reads_argument(translation, source.argument) or not is_needed(original, source.argument)
@@ -94,6 +101,7 @@ pub spec fn is_safe(original: Original, translation: Message) -> Bool {
 spec fn has_fault(original: Original, translation: Message, fault: Fault) -> Bool {
   placeholders = translation.format.placeholders
   match fault {
+    :misplaced_number => misplaces_number(original, translation)
     :mixed_numbering => is_mixed(translation)
     :stray_percent(written) => not has_space_flag(original.message)
       and ((any found in placeholders { found.written == written and found.flags.has(' ') })
@@ -292,6 +300,7 @@ pub fn Original.fault(self, translation: Message) -> Fault? {
     }
   }
 
+  if misplaces_number(self, translation) { return :misplaced_number }
   if @stray_percent(translation) is some(fault) { return fault }
   if mixes_numbering(translation) { return :mixed_numbering }
   if @type_fault(translation) is some(fault) { return fault }

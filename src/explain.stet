@@ -38,6 +38,7 @@ pub fn describe_fault(fault: Fault) -> Text {
   match fault {
     :empty_form => "this plural form is empty, though another is filled in"
     :unreadable(reason) => describe_unreadable(reason)
+    :misplaced_number => "it has a number in the wrong place; write it after the %, as in %2$s"
     :mixed_numbering => "it has numbers on only some of its placeholders"
     :two_types(read, other) => {
       "it reads argument {read.argument} as both {other.description} and {read.kind.description}"

@@ -135,6 +135,23 @@ pub fn Format.with_numbers(self) -> Text { @spelling(index => @placeholders[inde
 
 pub fn Format.without_numbers(self) -> Text { @spelling(_ => none) }
 
+pub fn Format.has_dollar_in_wording(self) -> Bool {
+  @after.has('$') or @placeholders.any(placeholder => placeholder.before.has('$'))
+}
+
+// Whether the wording has what looks like a placeholder's number, as in `%s$2` or `2$%s`.
+pub fn Format.has_number_in_wording(self) -> Bool {
+  claim if result { @has_dollar_in_wording() }
+
+  for index, placeholder in @placeholders {
+    following = if @placeholders.get(index + 1) is some(next) { next.before } else { @after }
+    if placeholder.before.bytes is [.., '0'..='9', '$'] { return true }
+    if following.bytes is ['$', '0'..='9', ..] { return true }
+  }
+
+  false
+}
+
 const digits = ascii_set("0123456789")
 const flag_characters = ascii_set("-+ #0'I")
 const length_characters = ascii_set("hlLqjzZt")

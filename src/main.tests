@@ -1999,3 +1999,17 @@ test "a number beside a placeholder fails, and any other $ is just wording" (
     }
   })
 }
+
+test "a number in the wrong place outranks a mismatch, but not a message that can't be read"
+    with scenarios {
+  with_tool(() => {
+    for translation in ["%2$s %d$1", "%s$2 5% der", "%s$2", "%d$1 %s %m", "%d %s %s$3"] {
+      expect error_for("%d %s", translation).starts_with("it has a number in the wrong place")
+    }
+
+    expect error_for("%d", "%d$1 5%").starts_with("it ends in the middle of the placeholder")
+    expect error_for("%d 5%", "%d$1").starts_with("in the original, ")
+    expect not run_on("#, c-format, sh-format\n" + pair("%d %s", "%s$2 %d$1")).stdout
+      .contains("warning")
+  })
+}

@@ -107,7 +107,7 @@ test "a repair keeps every flag, width, precision and conversion" {
   (width, precision) = each(("", ""), ("10", ""), ("", "."), ("7", ".0"), ("", ".010"))
   conversion = each("d", "hhX", "Zu", "lf", "llG", "S", "<PRIxLEAST16>")
   body = "{flags}{width}{precision}{conversion}"
-  expect repair_of("%{body} %p%m", "ä*1$%%2$%p3$%-5m%{body}4$") == "ä*1$%%2$%2$p3$%-5m%1${body}4$"
+  expect repair_of("%{body}$%p%m", "ä*1$%%2$%p3$%-5m%{body}4$") == "ä*1$%%2$%2$p3$%-5m%1${body}4$"
   expect repair_of("%{flags}*.*{conversion} %p", "%p%{flags}*.*{conversion}")
     == "%4$p%3${flags}*1$.*2${conversion}"
 }

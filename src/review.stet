@@ -129,19 +129,29 @@ pub fn review(original: Original, translation: Message) -> Review {
     any found in placeholders { not matching.may_be_in_place(sources, placeholders, found) }
   }
 
-  // She's told of an ambiguity exactly when some placeholder has several candidates.
-  claim result.has_ambiguity()
-    == matches_for(original, translation).any(group => not group.is_certain())
+  // A number in the wrong place is the error that's shown, and comes with no warning.
+  spec is_misplaced = compare.misplaces_number(original, translation)
+  claim if is_misplaced {
+    result.fault == :misplaced_number and result.warnings.is_empty()
+  }
 
-  // If nothing shows which placeholder is which, she's told. The only exception is a translation
-  // that fails anyway, and has more placeholders of some shape than the original.
-  claim if matching.has_open_choice(sources, placeholders) {
+  // Otherwise she's told of an ambiguity exactly when some placeholder has several candidates.
+  claim is_misplaced
+    or result.has_ambiguity()
+      == matches_for(original, translation).any(group => not group.is_certain())
+
+  // If nothing shows which placeholder is which, she's told. The only other exception is a
+  // translation that fails anyway, and has more placeholders of some shape than the original.
+  claim if matching.has_open_choice(sources, placeholders) and not is_misplaced {
     result.has_ambiguity()
       or (result.fault is not none and matching.find_matches(sources, placeholders) is none)
   }
 
+  mismatch = original.fault(translation)
+  if mismatch is some(:misplaced_number) { return Review { fault: mismatch } }
+
   matches = matches_for(original, translation)
-  fault = original.fault(translation) else swap_fault(translation, matches)
+  fault = mismatch else swap_fault(translation, matches)
 
   unsettled = matches.filter(group => not group.is_certain())
   var warnings = unsettled.map(group => ambiguity(translation, group))
