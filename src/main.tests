@@ -2013,3 +2013,50 @@ test "a number in the wrong place outranks a mismatch, but not a message that ca
       .contains("warning")
   })
 }
+
+test "= is refused if it would change her numbers, but typed ones may" with scenarios {
+  contents = """
+    #, c-format
+    msgid "%s to %s: %d"
+    msgstr "%2$s nach %1$s: %4$d"
+
+    #, c-format
+    msgid "%s or %s: %d"
+    msgstr "%1$s oder %2$s: %4$d"
+
+    #, c-format
+    msgid "%s and %s: %d"
+    msgstr "%2$s und %1$s: %4$d"
+
+    """
+  stdout = """
+    de.po:3: which arguments go with "%2$s" and "%1$s"?
+      arguments:   "%1$s to %2$s: %3$d"
+      translation: "%2$s nach %1$s: %4$d"
+      refused:     give each placeholder one of its arguments
+
+    de.po:7: which arguments go with "%1$s" and "%2$s"?
+      arguments:   "%1$s or %2$s: %3$d"
+      translation: "%1$s oder %2$s: %4$d"
+
+    de.po:11: which arguments go with "%2$s" and "%1$s"?
+      arguments:   "%1$s and %2$s: %3$d"
+      translation: "%2$s und %1$s: %4$d"
+
+    de.po:7: fixed: "%1$s oder %2$s: %3$d"
+    de.po:11: fixed: "%1$s und %2$s: %3$d"
+
+    de.po:3: error: it reads argument 4, but the program passes 3 arguments
+    de.po:3: warning: nothing shows which argument goes with "%2$s" and "%1$s"; choose by writing 1$ or 2$ after the %
+      original:    "%s to %s: %d"
+      translation: "%2$s nach %1$s: %4$d"
+      arguments:   "%1$s to %2$s: %3$d"
+
+    de.po: 2 passed, 1 failed
+
+    """
+  with_tool(() => {
+    expect run_asking("--ask de.po", contents, "=\n=\n1 2\n")
+      == CommandResult { exit_code: 1, stdout }
+  })
+}
