@@ -155,6 +155,18 @@ pub fn Question.answer(self, original: Original, translation: Message, line: [u8
     @numbers_in(line) == result.numbers and @has_numbers(result.numbered, result.numbers)
   }
 
+  // `=` never changes a number that she wrote after a listed placeholder's %.
+  claim if succeeds and line.trim() == "=".bytes {
+    every choice in @listed {
+      if translation.format.placeholders.get(choice.position) is some(hers)
+          and hers.value.is_numbered {
+        result.numbered.format.placeholders.get(choice.position) is some(found)
+          and found.value.is_numbered
+          and found.value.argument == hers.value.argument
+      }
+    }
+  }
+
   numbers = @numbers_in(line) else fail Refusal.not_offered
   numbered = @fill(original, translation, numbers)
   Answer { numbers, numbered }
