@@ -16,6 +16,7 @@
 10. Every translation that's filled in from an earlier answer is listed as fixed. Without `--ask`, none is.
 11. No shared entry is ever changed or offered a repair.
 12. A piped line is only ever taken for its own question: the first line for the first one printed, and so on.
+13. `=` never changes a number that I wrote after a listed placeholder's `%`.
 
 ## Other rules
 - Every entry is checked, even a fuzzy one or one with no flag. The exceptions are the header, an obsolete or untranslated entry, and one that's flagged `no-c-format` or as another language's format. Any `c-format` flag outweighs those.

@@ -54,12 +54,16 @@ pub fn Question.written(self, translation: Message) -> List<Text> {
   @listed.map(choice => translation.format.placeholders[choice.position].written)
 }
 
-// Gives each listed placeholder the lowest of its choices that no earlier one took.
-fn Question.lowest_numbers(self) -> List<Int>? {
+// Gives each listed placeholder the lowest of its choices that no earlier one took. Returns none if
+// that would change a number of hers, since she may take `=` for "as it stands".
+fn Question.lowest_numbers(self, translation: Message) -> List<Int>? {
   var numbers = List<Int>(), taken = Set<Int>()
   for choice in @listed {
     offered = @matches[choice.group].candidates.map(binding => Int(binding.value))
     number = try offered.filter(argument => not taken.has(argument)).min()
+    hers = translation.format.placeholders[choice.position].value
+    if hers.is_numbered and hers.argument != number { return none }
+
     taken.add(number)
     numbers.push(number)
   }
@@ -68,8 +72,8 @@ fn Question.lowest_numbers(self) -> List<Int>? {
 }
 
 // Returns the numbers that a line stands for, or none if it isn't an answer.
-pub fn Question.numbers_in(self, line: [u8]) -> List<Int>? {
-  if line.trim() == "=".bytes { return @lowest_numbers() }
+pub fn Question.numbers_in(self, translation: Message, line: [u8]) -> List<Int>? {
+  if line.trim() == "=".bytes { return @lowest_numbers(translation) }
 
   var numbers = List<Int>()
   for word in line.words() { numbers.push(try Int.of(try word.parse_digits(10))) }
@@ -152,7 +156,8 @@ pub fn Question.answer(self, original: Original, translation: Message, line: [u8
 
   // Each listed placeholder has the number that she gave it.
   claim if succeeds {
-    @numbers_in(line) == result.numbers and @has_numbers(result.numbered, result.numbers)
+    @numbers_in(translation, line) == result.numbers
+      and @has_numbers(result.numbered, result.numbers)
   }
 
   // `=` never changes a number that she wrote after a listed placeholder's %.
@@ -167,7 +172,7 @@ pub fn Question.answer(self, original: Original, translation: Message, line: [u8
     }
   }
 
-  numbers = @numbers_in(line) else fail Refusal.not_offered
+  numbers = @numbers_in(translation, line) else fail Refusal.not_offered
   numbered = @fill(original, translation, numbers)
   Answer { numbers, numbered }
 }

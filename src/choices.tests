@@ -42,6 +42,22 @@ test "= is refused if a placeholder has no choice left" {
   expect answered("%1$s %1$s %2$s", "%s %s %s", "1 2 1") == "%1$s %2$s %1$s"
 }
 
+test "= is refused just if it would change a number after a listed %" {
+  (first, second) = (each("", "1$", "2$", "5$"), each("", "1$", "2$", "5$"))
+  written = "%{first}s %{second}s %4$d"
+  if first is "" | "1$" and second is "" | "2$" {
+    expect answered("%s %s %d", written, "=") == "%1$s %2$s %3$d"
+  } else {
+    expect answered("%s %s %d", written, each("=", " = ")) fails Refusal.not_offered
+  }
+
+  expect answered("%s %s %d", written, "2 1") == "%2$s %1$s %3$d"
+}
+
+test "= may still mend the number on a star" {
+  expect answered("%.*s %.*s", "%2$.*3$s %4$.*1$s", "=") == "%2$.*1$s %4$.*3$s"
+}
+
 test "anything but one offered number for each is refused" {
   line = each("1", "1 2 2", "1 3", "0 1", "1,2", "1$ 2$", "+1 2", "= =", "1 18446744073709551618")
   expect answered("%s %s %d", "%s %s %d", line) fails Refusal.not_offered

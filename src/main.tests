@@ -2060,3 +2060,12 @@ test "= is refused if it would change her numbers, but typed ones may" with scen
       == CommandResult { exit_code: 1, stdout }
   })
 }
+
+test "a remembered = doesn't change her numbers in another entry" with scenarios {
+  original = "%s to %s: %d"
+  reversed = pair(original, "%2$s, %1$s: %4$d")
+  with_tool(() => {
+    _ = run_asking("--ask de.po", pair(original, "%s, %s: %4$d") + reversed, "=\n=\n")
+    expect read_file("de.po") == pair(original, "%1$s, %2$s: %3$d") + reversed
+  })
+}
