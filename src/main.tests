@@ -2069,3 +2069,34 @@ test "a remembered = doesn't change her numbers in another entry" with scenarios
     expect read_file("de.po") == pair(original, "%1$s, %2$s: %3$d") + reversed
   })
 }
+
+test "a stray #~ line keeps the flags above it, and an obsolete entry takes them" with scenarios {
+  contents = """
+    #, no-c-format
+    #~
+    msgid "%a %d"
+    msgstr "%d %a"
+
+    #, no-c-format
+    #~ #: a.c:1
+    msgid "%a, %d"
+    msgstr "%d, %a"
+
+    #, no-c-format
+    #~ msgid "old"
+    #~ msgstr "alt"
+
+    msgid "%d files in %s"
+    msgstr "In %s: %d Dateien"
+
+    """
+  stdout = """
+    de.po:16: fixed: "In %2$s: %1$d Dateien"
+
+    de.po: 1 passed, 0 failed, 2 skipped as not printf formats
+
+    """
+  with_tool(() => {
+    expect run_asking("--fix de.po", contents, "") == CommandResult { stdout }
+  })
+}
