@@ -116,6 +116,59 @@ test "an entry is skipped only if its flags say that it isn't C, and none says t
   expect entry.is_printf() == (said.has(:is_c) or not said.has(:is_not_c))
 }
 
+// What gettext lets stand before any line.
+table Marks | text: Str {
+  unmarked  | ""
+  usual     | "#~ "
+  tight     | "#~"
+  twice     | "#~\t#~ "
+}
+
+// None of these makes an entry that the flags above it could belong to.
+table Stray   | text: Str {
+  blank       | ""
+  crlf        | "\r"
+  place       | "#: a.c:1"
+  remark      | `# msgid "a"`
+  previous    | `#| msgid "a"`
+  old_msgid   | `#~| msgid "a"`
+  old_context | `#~ msgctxt "msgid"`
+  old_plural  | `#~ msgid_plural "a"`
+  old_msgstr  | `#~ msgstr "msgid"`
+  old_string  | `#~ "msgid`
+}
+
+table Obsolete | text: Str {
+  usual        | "#~ msgid \"a\"\n#~ msgstr \"b\""
+  tight        | "#~msgid\"a\"\r\n#~msgstr\"b\""
+  wrapped      | "#~\tmsgid\n#~ \"a\"\n#~ msgstr \"b\""
+  joined       | "#~ \\\nmsgid \"a\"\n#~ msgstr \"b\""
+  with_context | "#~ msgctxt \"c\"\n#~ msgid \"a\"\n#~ msgstr \"b\""
+  one_line     | `#~ msgctxt "\"" "c" msgid "a" msgstr "b"`
+}
+
+type Above = flag(Flag) | stray(Stray) | obsolete(Obsolete)
+
+test "an entry's flags are those since the last obsolete entry" (lines: List<(Marks, Above)>) {
+  var file = "", flags = List<Text>()
+  for (marks, line) in lines {
+    file.add(marks.text)
+    match line {
+      :flag(flag) => {
+        file.add("#, {flag.text}\n")
+        flags.extend(flag.text.words().map(word => Text(word)))
+      }
+      :stray(stray) => file.add("{stray.text}\n")
+      :obsolete(entry) => {
+        file.add("{entry.text}\n")
+        flags.clear()
+      }
+    }
+  }
+
+  expect only_entry(file + `msgid "a" msgstr "b"`).flags == flags
+}
+
 fn mistake_in(text: Str) -> Text {
   _ = parse(text) catch e { return "{e.line}: {e.message}" }
   "none"

@@ -10,7 +10,8 @@ passed=0
 try_entry() {
   for flags in '' '#, fuzzy' '#, c-format' '#! fuzzy possible-c-format' '#, no-c-format, c-format' \
     '#, c-format, no-c-format' '#, c-format impossible-c-format' '#, c-format\n#, fuzzy' \
-    '#, fuzzy\n#, c-format' '# C:\\\n#, c-format' '#, c-format\n#~ msgid "a"\n#~ msgstr "b"'
+    '#, fuzzy\n#, c-format' '# C:\\\n#, c-format' '#, c-format\n#~ msgid "a"\n#~ msgstr "b"' \
+    '#, c-format\n#~' '#, c-format\n#~ #, fuzzy' '#, fuzzy\n#~ #, c-format'
   do
     printf "$flags"'\n%s\n' "$1" > de.po
     "$PROGRAM" de.po > report || { [ $? = 1 ]; continue; }
@@ -39,8 +40,8 @@ for size in 8 16 32 64; do
   for sort in '' LEAST FAST; do try_pair "%<PRIu$size>" "%1\$<PRIu$size> %1\$<PRIx$sort$size>"; done
 done
 
-# Four of the eleven ways to write the flags leave an entry c-format. The pair with no macro in its
+# Six of the fourteen ways to write the flags leave an entry c-format. The pair with no macro in its
 # translation passes with all of them, as do the ten sound pairs with one on each side. The two
 # with %b pass where they'd never be looked up.
-expected=$((2 * 4 + 11 * 11 + 2 * 7))
+expected=$((2 * 6 + 11 * 14 + 2 * 8))
 [ "$passed" = "$expected" ] || { echo "expected $expected entries to pass, but got $passed"; exit 1; }
