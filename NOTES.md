@@ -21,7 +21,8 @@
 ## Other rules
 - Every entry is checked, even a fuzzy one or one with no flag. The exceptions are the header, an obsolete or untranslated entry, and one that's flagged `no-c-format` or as another language's format. Any `c-format` flag outweighs those.
 - An entry is shared if it's checked, but also has a flag that would have it skipped as another language's format. `possible-python-format`, `objc-format` and a mistyped `C-format` all count.
-- Flags are read as gettext reads them: after `#,` or `#!`, and parted by commas or blanks.
+- Flags are read as gettext reads them: after `#,` or `#!`, and parted by commas or blanks. A `#~` before such a line makes no difference, so `#~ #, no-c-format` counts.
+- Flags above an obsolete entry's `#~ msgid` belong to that entry alone. No other `#~` line cancels a flag.
 - A translation shows only its first error. If the original is at fault, the translation fails too, since it can't be checked.
 - A number in the wrong place is shown in place of any mismatch with the original, even mixed numbering or a stray percent sign. A message that can't be read, or a macro that gettext won't expand, still comes first.
 - Types are C's own, so `%d` and `%u` differ, as do `%ld` and `%lld`. `%d` and `%i` are the same, as are `%u` and `%x`.

@@ -141,14 +141,32 @@ fn read_comment(edit input: Scanner) -> Text {
   }
 }
 
+// gettext reads on after a `#~`, so `#~ #, fuzzy` is the same comment as `#, fuzzy`.
+fn without_marks(comment: Str) -> Str {
+  var rest = comment
+  loop {
+    marked = rest.strip_prefix("~") else return rest
+    rest = marked.trim_start().strip_prefix("#") else return rest
+  }
+}
+
+// Whether the comment is an obsolete entry's `#~ msgid`, which may share a line with its context.
+fn is_obsolete_msgid(comment: Str) -> Bool {
+  var input = scan.new(comment.strip_prefix("~") else return false)
+  _ = input.eat_keyword("msgctxt", word_characters)
+  read_pieces(edit input, (_, _) => {}) catch _ { return false }
+  input.eat_keyword("msgid", word_characters)
+}
+
 // Consumes the comments before an entry, and returns the flags on each line that has them.
 fn read_flags(edit input: Scanner) -> List<List<Text>> {
   var flags = List<List<Text>>()
   while input.eat_token("#") {
-    comment = read_comment(edit input)
+    written = read_comment(edit input)
+    comment = without_marks(written)
 
     // The flags so far belonged to an obsolete entry, and mustn't excuse the next one.
-    if comment.starts_with("~") { flags.clear() }
+    if is_obsolete_msgid(comment) { flags.clear() }
     if (comment.strip_prefix(",") else comment.strip_prefix("!")) is some(list) {
       flags.push(
         list.split_in(flag_gaps).filter(flag => not flag.is_empty()).map(flag => Text(flag))
