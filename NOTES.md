@@ -1,7 +1,7 @@
 # Notes
 
 ## Open questions
-- **Should an answer also fill in a translation that's worded differently?** The ticket calls a question a repeat if it has the same original and lists the same placeholders. But `Nach %s wird %s kopiert` and `%s nach %s kopieren` both list `%s` and `%s`, and `2 1` for the first would swap the second's source and target, with no warning left to show it. Rules 4 and 9 forbid that, so such a translation is still asked about, even in another form of the same plural. Of the 295 repeats in the 86 German catalogs, 214 have a wording that was already answered, and 81 are still asked. Filling those in too would take an exception to both rules.
+None.
 
 ## Rules that must always hold
 1. A translation that would read an argument as the wrong type, or one that the program doesn't pass, never passes.
@@ -43,7 +43,7 @@
 - A translation isn't asked about if two choices of a listed placeholder are one argument with different stars. Stars that a clue or her own numbers tell apart don't stop the question.
 - An answer's numbers are plain digits, so `2$` and `+2` are refused. `=` is refused too if it leaves a placeholder with no choice, as it can where the original repeats an argument.
 - An accepted answer is remembered for the rest of the run, even if its file can't be saved, and `=` as the numbers that it stood for. A skip or a refused answer isn't.
-- A later question is a repeat if it has the same original (for a plural, `msgid_plural`), lists the same placeholders as they're written, and has the same wording apart from its numbers. It gets the latest such answer without being printed, even after the end of the input.
+- A later question is a repeat if it has the same original (for a plural, `msgid_plural`), lists the same placeholders as they're written, and has the same wording apart from its numbers. It gets the latest such answer without being printed, even after the end of the input, and takes no line from a pipe. A translation that's worded differently is asked about, even in another form of the same plural.
 - A repeat is asked after all, with no refusal shown, if the remembered numbers would be refused, or if her own numbers on the other placeholders would make it another text than the one that she answered.
 - A skipped translation is never filled in, even if its file is named again or through a symbolic link.
 - Input that can't be read counts as ended, and standard error says why. If a question can't be printed, the run ends with code 3, and that file isn't saved.
