@@ -232,6 +232,7 @@ fn first_spaced(message: Message) -> Text? {
 // space flag, it's taken for a percent sign, even where its type happens to fit.
 fn Original.stray_percent(self, translation: Message) -> Fault? {
   claim if result is some(fault) { has_fault(self, translation, fault) }
+  claim (result is none) == (has_space_flag(@message) or not has_space_flag(translation))
 
   if first_spaced(@message) is not none { return none }
 
@@ -256,6 +257,8 @@ fn Original.type_fault(self, translation: Message) -> Fault? {
 // `%d %s` has the types of `%.*s`, but would read past the end of a string that has no terminator.
 fn Original.star_fault(self, translation: Message) -> Fault? {
   claim if result is some(fault) { has_fault(self, translation, fault) }
+  claim (result is none)
+    == every found in translation.format.placeholders { has_binding(self, found) }
 
   bindings = Set.of(@message.format.placeholders.map(source => source.binding()))
   wrong =
