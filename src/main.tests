@@ -26,9 +26,49 @@ fn with_tool(scene: fn()) {
   scenarios.run(main, autostart: false, files: [("good.po", good)], scene)
 }
 
-fn run_on(contents: Str) -> CommandResult {
-  write_file("de.po", contents)
-  run_command("de.po")
+// Returns the catalog with the text of each `fixed` line pasted in by hand.
+fn with_pasted(contents: Str, fixed_lines: [Text], name: Str = "de.po") -> Text {
+  var lines = contents.split('\n').map(line => Text(line))
+  for fixed in fixed_lines {
+    (number, some(text)) =
+      fixed.trim_prefix("{name}:").cut_text(": fixed: ") else panic("a fixed line")
+    edit line = lines[(number.to_int() else panic("a line number")) - 1]
+    line = "{line.cut(' ').0} {text}"
+  }
+
+  lines.join("\n")
+}
+
+// Writes the files and runs the command. Each file then has to hold just the changes that its
+// `fixed` lines show.
+fn run_on_files(
+  files: [(Text, Text)],
+  command: Str,
+  input: Str = "",
+  has_terminal: Bool = false,
+) -> CommandResult {
+  for (name, contents) in files { write_file(name, contents) }
+  outcome = run_command(command, input, has_terminal: has_terminal)
+
+  fixed_lines =
+    outcome.stdout.lines().filter(line => line.contains(": fixed: ")).map(line => Text(line))
+  expect fixed_lines.all(line => files.any(((name, _)) => line.starts_with("{name}:")))
+  for (name, contents) in files {
+    expect read_file(name)
+      == with_pasted(contents, fixed_lines.filter(line => line.starts_with("{name}:")), name)
+  }
+
+  outcome
+}
+
+// Does the same for one file, de.po.
+fn run_on(
+  contents: Str,
+  options: Str = "",
+  input: Str = "",
+  has_terminal: Bool = false,
+) -> CommandResult {
+  run_on_files([("de.po", contents)], "{options} de.po", input, has_terminal)
 }
 
 fn pair(original: Str, translation: Str) -> Text {
@@ -151,9 +191,9 @@ test "--quiet shows only what fails, and still counts the warnings" with scenari
     de.po: 1 passed (1 with warnings), 1 failed
 
     """
+  contents = pair("%s to %s", "%s nach %s") + pair("%d: %s to %s", "%s nach %s: %d")
   with_tool(() => {
-    write_file("de.po", pair("%s to %s", "%s nach %s") + pair("%d: %s to %s", "%s nach %s: %d"))
-    expect run_command("--quiet de.po") == CommandResult { exit_code: 1, stdout }
+    expect run_on(contents, "--quiet") == CommandResult { exit_code: 1, stdout }
   })
 }
 
@@ -454,8 +494,7 @@ test "a plural form may lose an integer, or a string if no integer is printed" w
     msgstr[1] "%s Dateien"
     """
   with_tool(() => {
-    write_file("de.po", contents)
-    expect run_command("--quiet de.po")
+    expect run_on(contents, "--quiet")
       == CommandResult { stdout: "de.po: 6 passed (3 with warnings), 0 failed\n" }
   })
 }
@@ -487,8 +526,7 @@ test "a plural form can't lose a float or a character beside a count" with scena
 
     """
   with_tool(() => {
-    write_file("de.po", contents)
-    expect run_command("--quiet de.po") == CommandResult { exit_code: 1, stdout }
+    expect run_on(contents, "--quiet") == CommandResult { exit_code: 1, stdout }
   })
 }
 
@@ -630,8 +668,7 @@ test "--fix writes the repairs, and leaves a choice open" with scenarios {
 
     """
   with_tool(() => {
-    write_file("de.po", three_messages)
-    expect run_command("--fix de.po", input: "3 2\n") == CommandResult { exit_code: 1, stdout }
+    expect run_on(three_messages, "--fix", "3 2\n") == CommandResult { exit_code: 1, stdout }
     expect read_file("de.po")
       == three_messages.replace("%s wurden %d Dateien g", "%2$s wurden %1$d Dateien g")
   })
@@ -758,19 +795,6 @@ fn draft_catalog(drafts: [Draft]) -> Text {
     .join("")
 }
 
-// Returns the catalog with the text of each `fixed` line pasted in by hand.
-fn with_pasted(contents: Str, fixed_lines: [Text], name: Str = "de.po") -> Text {
-  var lines = contents.split('\n').map(line => Text(line))
-  for fixed in fixed_lines {
-    (number, some(text)) =
-      fixed.trim_prefix("{name}:").cut_text(": fixed: ") else panic("a fixed line")
-    edit line = lines[(number.to_int() else panic("a line number")) - 1]
-    line = "{line.cut(' ').0} {text}"
-  }
-
-  lines.join("\n")
-}
-
 test "--fix does what pasting each of the report's repairs would" (drafts: Drafts) with scenarios {
   contents = draft_catalog(drafts)
   with_tool(() => {
@@ -878,8 +902,7 @@ test "--ask settles what --fix left open, and then has nothing to ask" with scen
 
     """
   with_tool(() => {
-    write_file("de.po", three_messages)
-    _ = run_command("--fix de.po")
+    _ = run_on(three_messages, "--fix")
     expect run_command("--ask de.po", input: "3 2\n") == CommandResult { stdout }
     expect run_command("--ask --fix de.po")
       == CommandResult { stdout: "de.po: 3 passed, 0 failed\n" }
@@ -888,20 +911,6 @@ test "--ask settles what --fix left open, and then has nothing to ask" with scen
       `de.po:7: fixed: "Nach %3$s wurden %1$d Dateien von %2$s kopiert"`,
     ])
   })
-}
-
-// Runs the command on de.po, which then has to hold just the changes that are shown.
-fn run_asking(
-  command: Str,
-  contents: Str,
-  input: Str,
-  has_terminal: Bool = false,
-) -> CommandResult {
-  write_file("de.po", contents)
-  outcome = run_command(command, input, has_terminal: has_terminal)
-  fixed_lines = outcome.stdout.lines().filter(line => line.contains(": fixed: "))
-  expect read_file("de.po") == with_pasted(contents, fixed_lines.map(line => Text(line)))
-  outcome
 }
 
 test "a wrong answer is refused, and another is read only at a terminal" with scenarios {
@@ -946,9 +955,8 @@ test "a wrong answer is refused, and another is read only at a terminal" with sc
     """
   input = "2\n2 1 3\n3 1\nja\n1 1\n 2  1 \n"
   with_tool(() => {
-    expect run_asking("--ask de.po", contents, input, has_terminal: true)
-      == CommandResult { stdout }
-    expect run_asking("--ask de.po", contents, input) == CommandResult { stdout: piped_stdout }
+    expect run_on(contents, "--ask", input, has_terminal: true) == CommandResult { stdout }
+    expect run_on(contents, "--ask", input) == CommandResult { stdout: piped_stdout }
   })
 }
 
@@ -995,7 +1003,7 @@ test "= answers, an empty line skips, and the end of the input ends the question
 
     """
   with_tool(() => {
-    expect run_asking("--ask --quiet de.po", contents, "=\n\n") == CommandResult { stdout }
+    expect run_on(contents, "--ask --quiet", "=\n\n") == CommandResult { stdout }
   })
 }
 
@@ -1086,10 +1094,9 @@ test "stars follow their values, and a plural's forms are asked about one by one
     """
   input = "4 2\n2\n1\n2 1\n"
   with_tool(() => {
-    expect run_asking("--ask de.po", contents, input, has_terminal: true)
+    expect run_on(contents, "--ask", input, has_terminal: true)
       == CommandResult { exit_code: 1, stdout }
-    expect run_asking("--ask de.po", contents, input)
-      == CommandResult { exit_code: 1, stdout: piped_stdout }
+    expect run_on(contents, "--ask", input) == CommandResult { exit_code: 1, stdout: piped_stdout }
   })
 }
 
@@ -1108,9 +1115,8 @@ test "answers go on from file to file, and the repairs go on after they end" wit
     write_file("c.po", unanswered + unanswered + moved)
     outcome = run_command("--ask -q a.po b.po c.po", input: " \t\r\n2 1\r\n=")
     expect outcome.exit_code == 0
-    expect outcome.stdout.lines().filter_map(line => {
-      Text(try line.strip_suffix(`: which arguments go with "%s" and "%s"?`))
-    }) == ["a.po:2", "a.po:4", "b.po:2", "b.po:4"]
+    expect places_asked(outcome.stdout) == ["a.po:2", "a.po:4", "b.po:2", "b.po:4"]
+    expect outcome.stdout.count(`: which arguments go with "%s" and "%s"?` + "\n") == 4
 
     expect read_file("a.po") == twins + pair("%s to %s", "%2$s, %1$s") + mended
     expect read_file("b.po") == pair("%s or %s", "%1$s, %2$s") + unanswered + mended
@@ -1171,7 +1177,7 @@ test "whatever she types, what's written passes and is listed" (
   lines = ["=", "", "3 2", "2 3", "2", "3", "2 2", "1 3"]
   input = typed.map(index => "{lines[Int(index) % lines.size]}\n").join("")
   with_tool(() => {
-    outcome = run_asking("--ask de.po", draft_catalog(drafts), input, has_terminal)
+    outcome = run_on(draft_catalog(drafts), "--ask", input, has_terminal)
     later = run_command("--fix de.po")
     expect not later.stdout.contains(": fixed: ")
     expect outcome.exit_code == later.exit_code and outcome.stdout.ends_with(later.stdout)
@@ -1182,24 +1188,6 @@ test "whatever she types, what's written passes and is listed" (
       expect not later.stdout.contains("{place}: warning: nothing shows")
     }
   })
-}
-
-// Runs the command on these files, each of which then has to hold just the changes that are shown.
-fn run_across(
-  command: Str,
-  files: [(Text, Text)],
-  input: Str,
-  has_terminal: Bool = false,
-) -> CommandResult {
-  for (name, contents) in files { write_file(name, contents) }
-  outcome = run_command(command, input, has_terminal: has_terminal)
-  for (name, contents) in files {
-    fixed_lines = outcome.stdout.lines()
-      .filter(line => line.starts_with("{name}:") and line.contains(": fixed: "))
-    expect read_file(name) == with_pasted(contents, fixed_lines.map(line => Text(line)), name)
-  }
-
-  outcome
 }
 
 test "an answer fills in a plural's other form" with scenarios {
@@ -1232,7 +1220,7 @@ test "an answer fills in a plural's other form" with scenarios {
 
     """
   with_tool(() => {
-    expect run_asking("--ask de.po", contents, "3 2\n1 2\n") == CommandResult { stdout }
+    expect run_on(contents, "--ask", "3 2\n1 2\n") == CommandResult { stdout }
   })
 }
 
@@ -1295,131 +1283,70 @@ test "an answer fills in another context and another file" with scenarios {
     """
   with_tool(() => {
     files: List<(Text, Text)> = [("de.po", german), ("de_AT.po", austrian)]
-    expect run_across("--ask de.po de_AT.po", files, "2 1\n=\n1 2\n") == CommandResult { stdout }
+    expect run_on_files(files, "--ask de.po de_AT.po", "2 1\n=\n1 2\n") == CommandResult { stdout }
   })
+}
+
+// One translation, which is on line 4, 9 or 14 of `copies`.
+table Copied | line: Int {
+  menu       | 4
+  button     | 9
+  tooltip    | 14
+}
+
+fn copies(entries: [Copied]) -> Text {
+  entries
+    .map(entry => {
+      "#, c-format\nmsgctxt \"{entry.name}\"\n" + pair("Copy %s to %s", "Nach %s wird %s kopiert")
+    })
+    .join("\n")
+}
+
+fn Copied.question(self) -> Text {
+  """
+    de.po:{@line}: which arguments go with "%s" and "%s"?
+      context:     "{@name}"
+      arguments:   "Copy %1$s to %2$s"
+      translation: "Nach %s wird %s kopiert"
+
+    """
+}
+
+fn Copied.fixed(self) -> Text { "de.po:{@line}: fixed: \"Nach %2$s wird %1$s kopiert\"\n" }
+
+fn Copied.warning(self) -> Text {
+  """
+    de.po:{@line}: warning: nothing shows which argument goes with "%s" and "%s"; choose by writing 1$ or 2$ after the %
+      context:     "{@name}"
+      original:    "Copy %s to %s"
+      translation: "Nach %s wird %s kopiert"
+      arguments:   "Copy %1$s to %2$s"
+
+    """
 }
 
 test "neither a refusal nor a skip is remembered, and the next run remembers nothing"
     with scenarios {
-  contents = """
-    #, c-format
-    msgctxt "menu"
-    msgid "Copy %s to %s"
-    msgstr "Nach %s wird %s kopiert"
+  // At a terminal, the first question takes both the refused line and the empty one.
+  has_terminal = each(true, false)
+  asked_later: List<Copied> = if has_terminal { [:button] } else { [:button, :tooltip] }
+  fixed: List<Copied> = if has_terminal { [:button, :tooltip] } else { [:tooltip] }
+  skipped: List<Copied> = if has_terminal { [:menu] } else { [:menu, :button] }
 
-    #, c-format
-    msgctxt "button"
-    msgid "Copy %s to %s"
-    msgstr "Nach %s wird %s kopiert"
-
-    #, c-format
-    msgctxt "tooltip"
-    msgid "Copy %s to %s"
-    msgstr "Nach %s wird %s kopiert"
-
-    """
-  stdout = """
-    de.po:4: which arguments go with "%s" and "%s"?
-      context:     "menu"
-      arguments:   "Copy %1$s to %2$s"
-      translation: "Nach %s wird %s kopiert"
-      refused:     give each placeholder one of its arguments
-
-    de.po:9: which arguments go with "%s" and "%s"?
-      context:     "button"
-      arguments:   "Copy %1$s to %2$s"
-      translation: "Nach %s wird %s kopiert"
-
-    de.po:9: fixed: "Nach %2$s wird %1$s kopiert"
-    de.po:14: fixed: "Nach %2$s wird %1$s kopiert"
-
-    de.po:4: warning: nothing shows which argument goes with "%s" and "%s"; choose by writing 1$ or 2$ after the %
-      context:     "menu"
-      original:    "Copy %s to %s"
-      translation: "Nach %s wird %s kopiert"
-      arguments:   "Copy %1$s to %2$s"
-
-    de.po: 3 passed (1 with warnings), 0 failed
-
-    """
-  next_stdout = """
-    de.po:4: which arguments go with "%s" and "%s"?
-      context:     "menu"
-      arguments:   "Copy %1$s to %2$s"
-      translation: "Nach %s wird %s kopiert"
-
-    de.po:4: warning: nothing shows which argument goes with "%s" and "%s"; choose by writing 1$ or 2$ after the %
-      context:     "menu"
-      original:    "Copy %s to %s"
-      translation: "Nach %s wird %s kopiert"
-      arguments:   "Copy %1$s to %2$s"
-
-    de.po: 3 passed (1 with warnings), 0 failed
-
-    """
-  piped_stdout = """
-    de.po:4: which arguments go with "%s" and "%s"?
-      context:     "menu"
-      arguments:   "Copy %1$s to %2$s"
-      translation: "Nach %s wird %s kopiert"
-      refused:     give each placeholder one of its arguments
-
-    de.po:9: which arguments go with "%s" and "%s"?
-      context:     "button"
-      arguments:   "Copy %1$s to %2$s"
-      translation: "Nach %s wird %s kopiert"
-
-    de.po:14: which arguments go with "%s" and "%s"?
-      context:     "tooltip"
-      arguments:   "Copy %1$s to %2$s"
-      translation: "Nach %s wird %s kopiert"
-
-    de.po:14: fixed: "Nach %2$s wird %1$s kopiert"
-
-    de.po:4: warning: nothing shows which argument goes with "%s" and "%s"; choose by writing 1$ or 2$ after the %
-      context:     "menu"
-      original:    "Copy %s to %s"
-      translation: "Nach %s wird %s kopiert"
-      arguments:   "Copy %1$s to %2$s"
-
-    de.po:9: warning: nothing shows which argument goes with "%s" and "%s"; choose by writing 1$ or 2$ after the %
-      context:     "button"
-      original:    "Copy %s to %s"
-      translation: "Nach %s wird %s kopiert"
-      arguments:   "Copy %1$s to %2$s"
-
-    de.po: 3 passed (2 with warnings), 0 failed
-
-    """
-  next_piped_stdout = """
-    de.po:4: which arguments go with "%s" and "%s"?
-      context:     "menu"
-      arguments:   "Copy %1$s to %2$s"
-      translation: "Nach %s wird %s kopiert"
-
-    de.po:4: warning: nothing shows which argument goes with "%s" and "%s"; choose by writing 1$ or 2$ after the %
-      context:     "menu"
-      original:    "Copy %s to %s"
-      translation: "Nach %s wird %s kopiert"
-      arguments:   "Copy %1$s to %2$s"
-
-    de.po:9: warning: nothing shows which argument goes with "%s" and "%s"; choose by writing 1$ or 2$ after the %
-      context:     "button"
-      original:    "Copy %s to %s"
-      translation: "Nach %s wird %s kopiert"
-      arguments:   "Copy %1$s to %2$s"
-
-    de.po: 3 passed (2 with warnings), 0 failed
-
-    """
-  (has_terminal, first, next) =
-    each((true, stdout, next_stdout), (false, piped_stdout, next_piped_stdout))
+  report = skipped.map(entry => entry.warning() + "\n").join("")
+    + "de.po: 3 passed ({skipped.size} with warnings), 0 failed\n"
+  stdout = Copied.menu.question()
+    + "  refused:     give each placeholder one of its arguments\n\n"
+    + asked_later.map(entry => entry.question() + "\n").join("")
+    + fixed.map(entry => entry.fixed()).join("")
+    + "\n{report}"
   with_tool(() => {
-    expect run_asking("--ask de.po", contents, "3 1\n\n2 1\n", has_terminal)
-      == CommandResult { stdout: first }
+    expect run_on(copies(Copied.all), "--ask", "3 1\n\n2 1\n", has_terminal)
+      == CommandResult { stdout }
 
     saved = read_file("de.po")
-    expect run_command("--ask de.po", has_terminal: has_terminal) == CommandResult { stdout: next }
+    expect run_command("--ask de.po", has_terminal: has_terminal)
+      == CommandResult { stdout: "{Copied.menu.question()}\n{report}" }
     expect read_file("de.po") == saved
   })
 }
@@ -1469,7 +1396,7 @@ test "repeats are still filled in after the end of the input" with scenarios {
     """
   with_tool(() => {
     files: List<(Text, Text)> = [("de.po", german), ("de_AT.po", austrian)]
-    expect run_across("--ask --quiet de.po de_AT.po", files, "2 1\n") == CommandResult { stdout }
+    expect run_on_files(files, "--ask --quiet de.po de_AT.po", "2 1\n") == CommandResult { stdout }
   })
 }
 
@@ -1514,7 +1441,7 @@ test "if the remembered numbers would be refused, she's asked" with scenarios {
 
     """
   with_tool(() => {
-    expect run_asking("--ask de.po", contents, "1\n\n") == CommandResult { exit_code: 1, stdout }
+    expect run_on(contents, "--ask", "1\n\n") == CommandResult { exit_code: 1, stdout }
   })
 }
 
@@ -1532,7 +1459,7 @@ test "an answer isn't put into another wording, which may have another order" wi
   saved = pair("Copy %s to %s", "Nach %2$s wird %1$s kopiert")
     + pair("Copy %s to %s", "%1$s wird nach %2$s kopiert")
   with_tool(() => {
-    outcome = run_asking("--ask de.po", (target_first + source_first).repeat(2), "2 1\n1 2\n")
+    outcome = run_on((target_first + source_first).repeat(2), "--ask", "2 1\n1 2\n")
     expect places_asked(outcome.stdout) == ["de.po:2", "de.po:4"]
     expect read_file("de.po") == saved.repeat(2)
   })
@@ -1545,7 +1472,7 @@ test "a repeat may have numbers of her own, unless they change its order" with s
     + pair("%d in %s, %d in %s", "%1$d %s, %3$d %s")
     + pair("%d in %s, %d in %s", "%3$d %s, %1$d %s")
   with_tool(() => {
-    outcome = run_asking("--ask de.po", contents, "2 4\n2 4\n4 2\n")
+    outcome = run_on(contents, "--ask", "2 4\n2 4\n4 2\n")
     expect outcome.exit_code == 0
     expect places_asked(outcome.stdout) == ["de.po:2", "de.po:6", "de.po:8"]
   })
@@ -1554,7 +1481,7 @@ test "a repeat may have numbers of her own, unless they change its order" with s
 test "another original, or another list of placeholders, isn't a repeat" with scenarios {
   other = each(pair("%s To %s", "%s, %s"), pair("%s to %s", "%3$s, %s"))
   with_tool(() => {
-    outcome = run_asking("--ask de.po", twins + other, "2 1\n")
+    outcome = run_on(twins + other, "--ask", "2 1\n")
     expect places_asked(outcome.stdout) == ["de.po:2", "de.po:4"]
   })
 }
@@ -1563,7 +1490,7 @@ test "the latest accepted answer is the one remembered" with scenarios {
   (middle, last) = (pair("%s %s %s", "%s %2$s %s"), pair("%s %s %s", "%s %3$s %s"))
   with_tool(() => {
     contents = middle + last + last + middle + last
-    outcome = run_asking("--ask -q de.po", contents, "3 1\n2 1\n\n")
+    outcome = run_on(contents, "--ask -q", "3 1\n2 1\n\n")
     expect places_asked(outcome.stdout) == ["de.po:2", "de.po:4", "de.po:8"]
     expect not outcome.stdout.contains("refused")
 
@@ -1659,7 +1586,8 @@ test "she's asked just what she hasn't answered" (
   }
 
   with_tool(() => {
-    outcome = run_across(command, files, lines.map(line => "{line.text}\n").join(""), has_terminal)
+    outcome =
+      run_on_files(files, command, lines.map(line => "{line.text}\n").join(""), has_terminal)
     expect outcome.exit_code == 0 and places_asked(outcome.stdout) == asked
     for index, contents in saved { expect read_file("{index}.po") == contents }
   })
@@ -1671,7 +1599,7 @@ test "a skipped translation stays as it is, even if its file is named again" wit
   numbered = pair("%s to %s", "%2$s, %1$s")
   with_tool(() => {
     files: List<(Text, Text)> = [("de.po", twins + twins), ("copy.po", twins + twins)]
-    expect places_asked(run_across(command, files, input).stdout) == ["de.po:2", "de.po:4"]
+    expect places_asked(run_on_files(files, command, input).stdout) == ["de.po:2", "de.po:4"]
     expect read_file("de.po") == twins + numbered
     expect read_file("copy.po") == numbered + numbered
   })
@@ -1726,7 +1654,7 @@ test "a shared entry gets no question and no remembered answer" with scenarios {
 
     """
   with_tool(() => {
-    expect run_asking("--ask de.po", contents, "2 1\n1 2\n") == CommandResult { stdout }
+    expect run_on(contents, "--ask", "2 1\n1 2\n") == CommandResult { stdout }
   })
 }
 
@@ -1757,7 +1685,7 @@ test "a shared entry gets no repair, and its warning names the first other forma
 
     """
   with_tool(() => {
-    expect run_asking("--fix de.po", contents, "") == CommandResult { exit_code: 1, stdout }
+    expect run_on(contents, "--fix") == CommandResult { exit_code: 1, stdout }
   })
 }
 
@@ -1798,7 +1726,7 @@ test "a shared entry has the same verdict, but is never numbered" (drafts: Draft
     alone = run_on(entries.replace("msgid ", "{blank_lines}#, c-format\nmsgid "))
     stdout = shared_report(alone.stdout, sharing.named)
     for option in ["", "--fix", "--ask"] {
-      expect run_asking("{option} de.po", contents, "=\n") == CommandResult { ..alone, stdout }
+      expect run_on(contents, option, "=\n") == CommandResult { ..alone, stdout }
     }
   })
 }
@@ -1857,8 +1785,7 @@ test "a refused line from a pipe doesn't take the next question's answer" with s
 
     """
   with_tool(() => {
-    expect run_asking("--ask de.po", contents, "2,1\n=\n1 2\n")
-      == CommandResult { exit_code: 1, stdout }
+    expect run_on(contents, "--ask", "2,1\n=\n1 2\n") == CommandResult { exit_code: 1, stdout }
   })
 }
 
@@ -1904,7 +1831,7 @@ test "a number in the wrong place fails, with no warning, repair or question" wi
 
     """
   with_tool(() => {
-    expect run_asking("--ask de.po", contents, "2 1\n") == CommandResult { exit_code: 1, stdout }
+    expect run_on(contents, "--ask", "2 1\n") == CommandResult { exit_code: 1, stdout }
   })
 }
 
@@ -1933,9 +1860,7 @@ test "a price or a width isn't taken for a number in the wrong place" with scena
     de.po: 4 passed, 0 failed
 
     """
-  with_tool(() => {
-    expect run_asking("--fix de.po", contents, "") == CommandResult { stdout }
-  })
+  with_tool(() => { expect run_on(contents, "--fix") == CommandResult { stdout } })
 }
 
 table Bit      | text: Str    | is_placeholder: Bool {
@@ -1980,7 +1905,7 @@ test "a number beside a placeholder fails, and any other $ is just wording" (
   start = "#, c-format\nmsgid {priced.source}\n{keyword}"
   text = bits.map(bit => Text(bit.text)).join("")
   with_tool(() => {
-    outcome = run_asking("--ask de.po", "{start} \"{text}\"\n", "=\n")
+    outcome = run_on("{start} \"{text}\"\n", "--ask", "=\n")
     if has_number_beside(bits) and not priced.has_dollar {
       expect outcome.exit_code == 1
       expect outcome.stdout.lines().filter(line => not line.starts_with("  original:")) == [
@@ -1994,7 +1919,7 @@ test "a number beside a placeholder fails, and any other $ is just wording" (
         if bit.is_placeholder { Text(bit.text) } else { bit.text.replace("$", "&") }
       })
 
-      usual = run_asking("--ask de.po", "{start} \"{disguised.join("")}\"\n", "=\n")
+      usual = run_on("{start} \"{disguised.join("")}\"\n", "--ask", "=\n")
       expect outcome == CommandResult { ..usual, stdout: usual.stdout.replace("&", "$") }
     }
   })
@@ -2056,8 +1981,7 @@ test "= is refused if it would change her numbers, but typed ones may" with scen
 
     """
   with_tool(() => {
-    expect run_asking("--ask de.po", contents, "=\n=\n1 2\n")
-      == CommandResult { exit_code: 1, stdout }
+    expect run_on(contents, "--ask", "=\n=\n1 2\n") == CommandResult { exit_code: 1, stdout }
   })
 }
 
@@ -2065,7 +1989,7 @@ test "a remembered = doesn't change her numbers in another entry" with scenarios
   original = "%s to %s: %d"
   reversed = pair(original, "%2$s, %1$s: %4$d")
   with_tool(() => {
-    _ = run_asking("--ask de.po", pair(original, "%s, %s: %4$d") + reversed, "=\n=\n")
+    _ = run_on(pair(original, "%s, %s: %4$d") + reversed, "--ask", "=\n=\n")
     expect read_file("de.po") == pair(original, "%1$s, %2$s: %3$d") + reversed
   })
 }
@@ -2096,7 +2020,5 @@ test "a stray #~ line keeps the flags above it, and an obsolete entry takes them
     de.po: 1 passed, 0 failed, 2 skipped as not printf formats
 
     """
-  with_tool(() => {
-    expect run_asking("--fix de.po", contents, "") == CommandResult { stdout }
-  })
+  with_tool(() => { expect run_on(contents, "--fix") == CommandResult { stdout } })
 }
