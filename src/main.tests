@@ -1,7 +1,11 @@
 // These tests run the real main on a simulated machine, with the real C library.
-import sim
 import server/scenarios {
   CommandResult, becomes_true, main_host, read_file, run_command, start_command, write_file,
+}
+import ./end_to_end/drafts { Draft, Drafts, Preamble, draft_catalog }
+import ./end_to_end/helpers {
+  error_for, mended, moved, pair, places_asked, run_on, run_on_files, three_messages, twins,
+  twins_question, with_pasted,
 }
 
 const good = """
@@ -19,67 +23,12 @@ const good = """
   msgstr "100 %"
   """
 
-const good_summary =
+pub const good_summary =
   "good.po: 1 passed, 0 failed, 1 untranslated, 1 skipped as not printf formats\n"
 
-fn with_tool(scene: fn()) {
+// Runs the scene on a machine that has the checker and good.po.
+pub fn with_tool(scene: fn()) {
   scenarios.run(main, autostart: false, files: [("good.po", good)], scene)
-}
-
-// Returns the catalog with the text of each `fixed` line pasted in by hand.
-fn with_pasted(contents: Str, fixed_lines: [Text], name: Str = "de.po") -> Text {
-  var lines = contents.split('\n').map(line => Text(line))
-  for fixed in fixed_lines {
-    (number, some(text)) =
-      fixed.trim_prefix("{name}:").cut_text(": fixed: ") else panic("a fixed line")
-    edit line = lines[(number.to_int() else panic("a line number")) - 1]
-    line = "{line.cut(' ').0} {text}"
-  }
-
-  lines.join("\n")
-}
-
-// Writes the files and runs the command. Each file then has to hold just the changes that its
-// `fixed` lines show.
-fn run_on_files(
-  files: [(Text, Text)],
-  command: Str,
-  input: Str = "",
-  has_terminal: Bool = false,
-) -> CommandResult {
-  for (name, contents) in files { write_file(name, contents) }
-  outcome = run_command(command, input, has_terminal: has_terminal)
-
-  fixed_lines =
-    outcome.stdout.lines().filter(line => line.contains(": fixed: ")).map(line => Text(line))
-  expect fixed_lines.all(line => files.any(((name, _)) => line.starts_with("{name}:")))
-  for (name, contents) in files {
-    expect read_file(name)
-      == with_pasted(contents, fixed_lines.filter(line => line.starts_with("{name}:")), name)
-  }
-
-  outcome
-}
-
-// Does the same for one file, de.po.
-fn run_on(
-  contents: Str,
-  options: Str = "",
-  input: Str = "",
-  has_terminal: Bool = false,
-) -> CommandResult {
-  run_on_files([("de.po", contents)], "{options} de.po", input, has_terminal)
-}
-
-fn pair(original: Str, translation: Str) -> Text {
-  "msgid \"{original}\"\nmsgstr \"{translation}\"\n"
-}
-
-// Returns what the first line of the report says about a translation that fails.
-fn error_for(original: Str, translation: Str) -> Text {
-  outcome = run_on(pair(original, translation))
-  expect outcome.exit_code == 1
-  outcome.stdout.lines()[0].trim_prefix("de.po:2: error: ")
 }
 
 const sample: [u8] = embed "../samples/de.po"
@@ -284,15 +233,6 @@ table Form  | text: Str             | fails_check: Bool | warns: Bool {
   hidden    | `%1$d %2$s %3$\154s`  | true              | false
   malformed | "%1$d: %2$s, %3$s 5%" | true              | false
   empty     | ""                    | true              | false
-}
-
-table Preamble | text: Str                               | is_checked: Bool {
-  nothing      | ""                                      | true
-  fuzzy        | "#, fuzzy, c-format\n#| msgid \"%s\"\n" | true
-  context      | "\n# no-c-format\nmsgctxt \"\"\n"       | true
-  obsolete     | "#, no-c-format\n#~ msgid \"a\"\n#~ msgstr \"\"\n" | true
-  plain        | "#, no-c-format\n"                      | false
-  python       | "#, python-format\n"                    | false
 }
 
 type Forms = List<Form> where 1 <= it.size <= 4
@@ -639,21 +579,6 @@ test "a faulty original is the error shown for an empty form too" with scenarios
   })
 }
 
-const three_messages = """
-  #, c-format
-  msgid "Found %d files in %s"
-  msgstr "Im Ordner %s wurden %d Dateien gefunden"
-
-  #, c-format
-  msgid "Copied %d files from %s to %s"
-  msgstr "Nach %s wurden %d Dateien von %s kopiert"
-
-  #, c-format
-  msgid "Open %s"
-  msgstr "%s öffnen"
-
-  """
-
 test "--fix writes the repairs, and leaves a choice open" with scenarios {
   stdout = """
     de.po:3: fixed: "Im Ordner %2$s wurden %1$d Dateien gefunden"
@@ -755,46 +680,6 @@ test "a damaged catalog isn't written, and the other files go on" with scenarios
   })
 }
 
-table Source | text: Str {
-  distinct   | "%d in %s"
-  twins      | "%d: %s, %s"
-  letters    | "%u at %x"
-  repeated   | "%1$s %2$d %1$s"
-  starred    | "%.*s %d"
-  macro      | "%jd in %s"
-  faulty     | "%d in %s %"
-}
-
-table Token | text: Str {
-  number    | "%d"
-  name      | "%s"
-  first     | "%1$s"
-  second    | "%2$d"
-  address   | "%x %u"
-  starred   | "%.*s"
-  macro     | "%<PRIdMAX>"
-}
-
-type Tokens = List<Token> where it.size <= 3
-data Draft { preamble: Preamble, source: Source, is_plural: Bool, tokens: Tokens }
-type Drafts = List<Draft> where it.size <= 12
-
-// Each translation is the last thing on its line.
-fn draft_catalog(drafts: [Draft]) -> Text {
-  drafts
-    .map(draft => {
-      text = draft.tokens.map(token => Text(token.text)).join(" ")
-      entry = if draft.is_plural {
-        "msgid \"one\" msgid_plural \"{draft.source.text}\"\nmsgstr[0] \"{text}\"\n"
-      } else {
-        pair(draft.source.text, text)
-      }
-
-      "{draft.preamble.text}{entry}"
-    })
-    .join("")
-}
-
 test "--fix does what pasting each of the report's repairs would" (drafts: Drafts) with scenarios {
   contents = draft_catalog(drafts)
   with_tool(() => {
@@ -816,8 +701,6 @@ test "--fix does what pasting each of the report's repairs would" (drafts: Draft
   })
 }
 
-const moved = "msgid \"%d in %s\"\nmsgstr \"%s: %d\"\n"
-const mended = "msgid \"%d in %s\"\nmsgstr \"%2$s: %1$d\"\n"
 const mended_output = "de.po:2: fixed: \"%2$s: %1$d\"\n\nde.po: 1 passed, 0 failed\n"
 
 test "a file that can't be saved gets no report, and the other files go on" with scenarios {
@@ -1098,13 +981,6 @@ test "stars follow their values, and a plural's forms are asked about one by one
       == CommandResult { exit_code: 1, stdout }
     expect run_on(contents, "--ask", input) == CommandResult { exit_code: 1, stdout: piped_stdout }
   })
-}
-
-const twins = "msgid \"%s to %s\"\nmsgstr \"%s, %s\"\n"
-
-fn twins_question(place: Str) -> Text {
-  "{place}: which arguments go with \"%s\" and \"%s\"?\n"
-    + "  arguments:   \"%1$s to %2$s\"\n  translation: \"%s, %s\"\n"
 }
 
 test "answers go on from file to file, and the repairs go on after they end" with scenarios {
@@ -1442,14 +1318,6 @@ test "if the remembered numbers would be refused, she's asked" with scenarios {
     """
   with_tool(() => {
     expect run_on(contents, "--ask", "1\n\n") == CommandResult { exit_code: 1, stdout }
-  })
-}
-
-// Returns the place of each question that was printed.
-fn places_asked(stdout: Str) -> List<Text> {
-  stdout.lines().filter_map(line => {
-    (place, some(_)) = line.cut_text(": which arguments go with ") else return none
-    Text(place)
   })
 }
 
