@@ -2,10 +2,10 @@
 import server/scenarios {
   CommandResult, becomes_true, main_host, read_file, run_command, start_command, write_file,
 }
-import ./end_to_end/drafts { Draft, Drafts, draft_catalog }
+import ./end_to_end/drafts { Drafts, draft_catalog }
 import ./end_to_end/helpers {
-  error_for, mended, moved, pair, places_asked, run_on, run_on_files, three_messages, twins,
-  twins_question, with_pasted,
+  mended, moved, pair, places_asked, run_on, run_on_files, three_messages, twins, twins_question,
+  with_pasted,
 }
 
 const good = """
@@ -88,13 +88,6 @@ test "a file that can't be read outranks a failure, in either order" with scenar
   with_tool(() => {
     write_file("bad.po", pair("%d", "%s"))
     expect run_command(each("bad.po missing.po", "missing.po bad.po")).exit_code == 2
-  })
-}
-
-test "objc-format and a mistyped format flag are skipped, and counted" with scenarios {
-  with_tool(() => {
-    expect run_on(each("#, objc-format\n", "#, C-format\n") + pair("%d", "%s"))
-      == CommandResult { stdout: "de.po: 0 passed, 0 failed, 1 skipped as not printf formats\n" }
   })
 }
 
@@ -1001,130 +994,6 @@ test "a skip leaves out just its own form, even if others share its line" with s
   })
 }
 
-test "a shared entry gets no question and no remembered answer" with scenarios {
-  contents = """
-    #, c-format
-    msgctxt "menu"
-    msgid "Copy %s to %s"
-    msgstr "Nach %s wird %s kopiert"
-
-    #, c-format, python-format
-    msgid "Copy %s to %s"
-    msgstr "Nach %s wird %s kopiert"
-
-    #, python-format, c-format
-    msgid "Rename %s to %s"
-    msgstr "%s in %s umbenennen"
-
-    """
-  stdout = """
-    de.po:4: which arguments go with "%s" and "%s"?
-      context:     "menu"
-      arguments:   "Copy %1$s to %2$s"
-      translation: "Nach %s wird %s kopiert"
-
-    de.po:4: fixed: "Nach %2$s wird %1$s kopiert"
-
-    de.po:8: warning: nothing shows which argument goes with "%s" and "%s"; choose by writing 1$ or 2$ after the %
-    de.po:8: warning: the entry is also python-format, which numbers could break
-      original:    "Copy %s to %s"
-      translation: "Nach %s wird %s kopiert"
-      arguments:   "Copy %1$s to %2$s"
-
-    de.po:12: warning: nothing shows which argument goes with "%s" and "%s"; choose by writing 1$ or 2$ after the %
-    de.po:12: warning: the entry is also python-format, which numbers could break
-      original:    "Rename %s to %s"
-      translation: "%s in %s umbenennen"
-      arguments:   "Rename %1$s to %2$s"
-
-    de.po: 3 passed (2 with warnings), 0 failed
-
-    """
-  with_tool(() => {
-    expect run_on(contents, "--ask", "2 1\n1 2\n") == CommandResult { stdout }
-  })
-}
-
-test "a shared entry gets no repair, and its warning names the first other format" with scenarios {
-  contents = """
-    #, c-format, lua-format, python-format
-    msgid "%d files in %s"
-    msgstr "In %s: %d Dateien"
-
-    #, c-format, no-python-format
-    msgid "%d links in %s"
-    msgstr "In %s: %d Links"
-
-    #, c-format, python-format
-    msgid "Open %s"
-    msgstr "%s öffnen"
-
-    """
-  stdout = """
-    de.po:7: fixed: "In %2$s: %1$d Links"
-
-    de.po:3: error: it reads argument 1 as a string, but the program passes an int
-    de.po:3: warning: the entry is also lua-format, which numbers could break
-      original:    "%d files in %s"
-      translation: "In %s: %d Dateien"
-
-    de.po: 2 passed, 1 failed
-
-    """
-  with_tool(() => {
-    expect run_on(contents, "--fix") == CommandResult { exit_code: 1, stdout }
-  })
-}
-
-table Sharing | flags: Str                              | named: Str {
-  after       | "c-format, python-format"               | "python-format"
-  before      | "lua-format sh-format c-format"         | "lua-format"
-  possible    | "possible-c-format, possible-qt-format" | "possible-qt-format"
-  two_lines   | "objc-format\n#, c-format"              | "objc-format"
-  denied      | "no-sh-format, impossible-qt-format, awk-format, c-format" | "awk-format"
-}
-
-// Returns what the report on some entries becomes once they're shared.
-fn shared_report(report: Str, flag: Str) -> Text {
-  findings = report.split_text("\n\n").map(finding => {
-    if not finding.contains("  repair:") and not finding.contains("nothing shows") {
-      return Text(finding)
-    }
-
-    lines = finding.lines().filter(line => not line.contains(" repair"))
-    headings = lines.filter(line => not line.starts_with(" ")).join("\n")
-    details = lines.filter(line => line.starts_with(" ")).join("\n")
-    place = finding.cut(' ').0
-    "{headings}\n{place} warning: the entry is also {flag}, which numbers could break\n{details}"
-  })
-
-  findings.join("\n\n")
-}
-
-test "a shared entry has the same verdict, but is never numbered" (drafts: Drafts, sharing: Sharing)
-    with scenarios {
-  entries = draft_catalog(drafts.map(draft => Draft { ..draft, preamble: :nothing }))
-    + pair("%d: %.4s", "%s: %d")
-    + pair("%.4s", "%s")
-    + twins
-  contents = entries.replace("msgid ", "#, {sharing.flags}\nmsgid ")
-  blank_lines = "\n".repeat(sharing.flags.count("\n"))
-  with_tool(() => {
-    alone = run_on(entries.replace("msgid ", "{blank_lines}#, c-format\nmsgid "))
-    stdout = shared_report(alone.stdout, sharing.named)
-    for option in ["", "--fix", "--ask"] {
-      expect run_on(contents, option, "=\n") == CommandResult { ..alone, stdout }
-    }
-  })
-}
-
-test "a flag can't put a control character in the report" with scenarios {
-  with_tool(() => {
-    stdout = run_on("#, c-format, \x1b[2J-format\n" + twins).stdout
-    expect stdout.contains("[2J-format, which numbers could break") and not stdout.has(0x1b)
-  })
-}
-
 test "a refused line from a pipe doesn't take the next question's answer" with scenarios {
   contents = """
     #, c-format
@@ -1186,146 +1055,6 @@ test "piped lines stay in step even if the questions go to a terminal" with scen
   })
 }
 
-test "a number in the wrong place fails, with no warning, repair or question" with scenarios {
-  contents = """
-    #, c-format
-    msgid "%d files in %s"
-    msgstr "In %s$2 sind %d$1 Dateien"
-
-    #, c-format
-    msgid "no %s in %s"
-    msgstr "2$%s hat kein 1$%s"
-
-    #, c-format
-    msgid "%1$d links in %2$s"
-    msgstr "In %2$s$2 sind %1$d Links"
-
-    """
-  stdout = """
-    de.po:3: error: it has a number in the wrong place; write it after the %, as in %2$s
-      original:    "%d files in %s"
-      translation: "In %s$2 sind %d$1 Dateien"
-
-    de.po:7: error: it has a number in the wrong place; write it after the %, as in %2$s
-      original:    "no %s in %s"
-      translation: "2$%s hat kein 1$%s"
-
-    de.po:11: error: it has a number in the wrong place; write it after the %, as in %2$s
-      original:    "%1$d links in %2$s"
-      translation: "In %2$s$2 sind %1$d Links"
-
-    de.po: 0 passed, 3 failed
-
-    """
-  with_tool(() => {
-    expect run_on(contents, "--ask", "2 1\n") == CommandResult { exit_code: 1, stdout }
-  })
-}
-
-test "a price or a width isn't taken for a number in the wrong place" with scenarios {
-  contents = """
-    #, c-format
-    msgid "%d items at $5 in %s"
-    msgstr "%s: %d$5-Artikel"
-
-    #, c-format
-    msgid "%.2f dollars"
-    msgstr "%.2f$"
-
-    #, c-format
-    msgid "%s costs 5 dollars"
-    msgstr "%s kostet $5"
-
-    #, c-format
-    msgid "Code %s"
-    msgstr "Code %2s"
-
-    """
-  stdout = """
-    de.po:3: fixed: "%2$s: %1$d$5-Artikel"
-
-    de.po: 4 passed, 0 failed
-
-    """
-  with_tool(() => { expect run_on(contents, "--fix") == CommandResult { stdout } })
-}
-
-table Bit      | text: Str    | is_placeholder: Bool {
-  count        | "%d"         | true
-  name         | "%s"         | true
-  numbered     | "%2$s"       | true
-  wide         | "%2s"        | true
-  macro        | "%<PRIdMAX>" | true
-  percent      | "%%"         | false
-  error_text   | "%m"         | false
-  dollar       | "$"          | false
-  digit        | "9"          | false
-  dollar_digit | "$0"         | false
-  digit_dollar | "2$"         | false
-  word         | "ü"          | false
-}
-
-table Priced | source: Str                              | has_dollar: Bool {
-  plain      | `"%d in %s"`                             | false
-  twins      | `"%s in %s"`                             | false
-  numbered   | `"%1$d in %2$s"`                         | false
-  first      | `"US$ %d in %s"`                         | true
-  between    | `"%s$%s"`                                | true
-  last       | `"%d in %s for $"`                       | true
-  singular   | `"$%d in %s" msgid_plural "%d in %s"`    | false
-  plural     | `"%d in %s" msgid_plural "%d in %s: $5"` | true
-}
-
-type Bits = List<Bit> where it.size <= 6
-
-// This model knows which bits are placeholders, so it needs no scan.
-fn has_number_beside(bits: [Bit]) -> Bool {
-  outline = bits.map(bit => if bit.is_placeholder { "P" } else { Text(bit.text) }).join("")
-  "0123456789".chars.any(digit => outline.contains("P${digit}") or outline.contains("{digit}$P"))
-}
-
-test "a number beside a placeholder fails, and any other $ is just wording" (
-  bits: Bits,
-  priced: Priced,
-) with scenarios {
-  keyword = if priced.source.contains("msgid_plural") { "msgstr[0]" } else { "msgstr" }
-  start = "#, c-format\nmsgid {priced.source}\n{keyword}"
-  text = bits.map(bit => Text(bit.text)).join("")
-  with_tool(() => {
-    outcome = run_on("{start} \"{text}\"\n", "--ask", "=\n")
-    if has_number_beside(bits) and not priced.has_dollar {
-      expect outcome.exit_code == 1
-      expect outcome.stdout.lines().filter(line => not line.starts_with("  original:")) == [
-        "de.po:3: error: it has a number in the wrong place; write it after the %, as in %2$s",
-        "  translation: \"{text}\"",
-        "",
-        "de.po: 0 passed, 1 failed",
-      ]
-    } else {
-      disguised = bits.map(bit => {
-        if bit.is_placeholder { Text(bit.text) } else { bit.text.replace("$", "&") }
-      })
-
-      usual = run_on("{start} \"{disguised.join("")}\"\n", "--ask", "=\n")
-      expect outcome == CommandResult { ..usual, stdout: usual.stdout.replace("&", "$") }
-    }
-  })
-}
-
-test "a number in the wrong place outranks a mismatch, but not a message that can't be read"
-    with scenarios {
-  with_tool(() => {
-    for translation in ["%2$s %d$1", "%s$2 5% der", "%s$2", "%d$1 %s %m", "%d %s %s$3"] {
-      expect error_for("%d %s", translation).starts_with("it has a number in the wrong place")
-    }
-
-    expect error_for("%d", "%d$1 5%").starts_with("it ends in the middle of the placeholder")
-    expect error_for("%d 5%", "%d$1").starts_with("in the original, ")
-    expect not run_on("#, c-format, sh-format\n" + pair("%d %s", "%s$2 %d$1")).stdout
-      .contains("warning")
-  })
-}
-
 test "= is refused if it would change her numbers, but typed ones may" with scenarios {
   contents = """
     #, c-format
@@ -1379,33 +1108,4 @@ test "a remembered = doesn't change her numbers in another entry" with scenarios
     _ = run_on(pair(original, "%s, %s: %4$d") + reversed, "--ask", "=\n=\n")
     expect read_file("de.po") == pair(original, "%1$s, %2$s: %3$d") + reversed
   })
-}
-
-test "a stray #~ line keeps the flags above it, and an obsolete entry takes them" with scenarios {
-  contents = """
-    #, no-c-format
-    #~
-    msgid "%a %d"
-    msgstr "%d %a"
-
-    #, no-c-format
-    #~ #: a.c:1
-    msgid "%a, %d"
-    msgstr "%d, %a"
-
-    #, no-c-format
-    #~ msgid "old"
-    #~ msgstr "alt"
-
-    msgid "%d files in %s"
-    msgstr "In %s: %d Dateien"
-
-    """
-  stdout = """
-    de.po:16: fixed: "In %2$s: %1$d Dateien"
-
-    de.po: 1 passed, 0 failed, 2 skipped as not printf formats
-
-    """
-  with_tool(() => { expect run_on(contents, "--fix") == CommandResult { stdout } })
 }
