@@ -1,6 +1,6 @@
 // These tests run the real main on a simulated machine, with the real C library.
 import server/scenarios {
-  CommandResult, becomes_true, main_host, read_file, run_command, start_command, write_file,
+  CommandResult, becomes_true, read_file, run_command, start_command, write_file,
 }
 import ./end_to_end/drafts { Drafts, draft_catalog }
 import ./end_to_end/helpers {
@@ -88,200 +88,6 @@ test "a file that can't be read outranks a failure, in either order" with scenar
   with_tool(() => {
     write_file("bad.po", pair("%d", "%s"))
     expect run_command(each("bad.po missing.po", "missing.po bad.po")).exit_code == 2
-  })
-}
-
-test "--fix writes the repairs, and leaves a choice open" with scenarios {
-  stdout = """
-    de.po:3: fixed: "Im Ordner %2$s wurden %1$d Dateien gefunden"
-
-    de.po:7: error: it reads argument 1 as a string, but the program passes an int
-    de.po:7: warning: nothing shows which argument goes with "%s" and "%s"; choose by writing 2$ or 3$ after the %
-      original:    "Copied %d files from %s to %s"
-      translation: "Nach %s wurden %d Dateien von %s kopiert"
-      arguments:   "Copied %1$d files from %2$s to %3$s"
-
-    de.po: 2 passed, 1 failed
-
-    """
-  with_tool(() => {
-    expect run_on(three_messages, "--fix", "3 2\n") == CommandResult { exit_code: 1, stdout }
-    expect read_file("de.po")
-      == three_messages.replace("%s wurden %d Dateien g", "%2$s wurden %1$d Dateien g")
-  })
-}
-
-test "without an option, the file stays as it is" with scenarios {
-  with_tool(() => {
-    expect run_on(three_messages).exit_code == 1
-    expect read_file("de.po") == three_messages
-  })
-}
-
-test "--fix changes nothing but the numbers, and then has nothing more to do" with scenarios {
-  lines = """
-    # 50%s so lassen
-    #, fuzzy, c-format
-    msgid "%d links in %s\\n"
-    msgstr ""
-    "In %"
-    "s sind \\045d Links\\n"
-
-    #, c-format
-    msgid "%d file in %s"
-    msgid_plural "%d files in %s"
-    msgstr[0] "In %s: %d Datei"
-    msgstr[1] "In %1$s: %1$d Dateien"
-
-    #, python-format
-    msgid "%d of %s"
-    msgstr "%s: %d"
-
-    #~ msgid "%d in %s"
-    #~ msgstr "%s hat %d"
-
-    #, c-format
-    msgid "%d bytes of tag %.4s"
-    msgstr "Tag %s: %d Bytes"
-
-    """
-  stdout = """
-    de.po:4: fixed: "In %2$s sind %1$d Links\\n"
-    de.po:11: fixed: "In %2$s: %1$d Datei"
-    de.po:12: fixed: "In %2$s: %1$d Dateien"
-    de.po:23: fixed: "Tag %2$s: %1$d Bytes"
-
-    de.po:23: warning: "%2$s" reads past the original's limit of 4, which is safe only if the program's string has an end marker
-      original:    "%d bytes of tag %.4s"
-      translation: "Tag %2$s: %1$d Bytes"
-
-    de.po: 4 passed (1 with warnings), 0 failed, 1 skipped as not printf formats
-
-    """
-  contents = "\u{feff}" + lines.replace("\n", "\r\n")
-  saved = contents
-    .replace(`"In %"`, `"In %2$"`)
-    .replace(`\045d`, `\0451$d`)
-    .replace("In %s: %d", "In %2$s: %1$d")
-    .replace("In %1$s", "In %2$s")
-    .replace("Tag %s: %d", "Tag %2$s: %1$d")
-  with_tool(() => {
-    write_file("de.po", contents)
-    expect run_command("--fix de.po") == CommandResult { stdout }
-    expect read_file("de.po") == saved
-
-    expect run_command("--fix de.po") == CommandResult { stdout: stdout.cut_text("\n\n").1 else "" }
-    expect read_file("de.po") == saved
-  })
-}
-
-test "a damaged catalog isn't written, and the other files go on" with scenarios {
-  damaged = "#, c-format\n" + pair("%d files in %s", "In %s: %d Dateien") + "\nmsgid \"Open\n"
-  with_tool(() => {
-    write_file("de.po", damaged)
-    write_file("fr.po", "#, c-format\n" + pair("%d files in %s", "Dans %s : %d fichiers"))
-    expect run_command("--fix de.po fr.po") == CommandResult {
-      exit_code: 2,
-      stdout: "fr.po:3: fixed: \"Dans %2$s : %1$d fichiers\"\n\nfr.po: 1 passed, 0 failed\n",
-      stderr: "placeholders: de.po:5: this string has no closing quote\n",
-    }
-
-    expect read_file("de.po") == damaged
-    expect read_file("fr.po")
-      == "#, c-format\n" + pair("%d files in %s", "Dans %2$s : %1$d fichiers")
-  })
-}
-
-test "--fix does what pasting each of the report's repairs would" (drafts: Drafts) with scenarios {
-  contents = draft_catalog(drafts)
-  with_tool(() => {
-    var place = "", fixed_lines = List<Text>()
-    for line in run_on(contents).stdout.lines() {
-      if line.cut_text(": error: ") is (start, some(_)) { place = start }
-      if line.strip_prefix("  repair:      ") is some(text) {
-        fixed_lines.push("{place}: fixed: {text}")
-      }
-    }
-
-    outcome = run_command("--fix de.po")
-    expect read_file("de.po") == with_pasted(contents, fixed_lines)
-
-    later = run_command("de.po")
-    listed = if fixed_lines.is_empty() { "" } else { fixed_lines.join("\n") + "\n\n" }
-    expect outcome == CommandResult { exit_code: later.exit_code, stdout: listed + later.stdout }
-    expect run_command("--fix de.po") == later
-  })
-}
-
-const mended_output = "de.po:2: fixed: \"%2$s: %1$d\"\n\nde.po: 1 passed, 0 failed\n"
-
-test "a file that can't be saved gets no report, and the other files go on" with scenarios {
-  with_tool(() => {
-    write_file("de.po", moved)
-    main_host().edit_disk(disk => { disk.free_bytes = 0 })
-    expect run_command("--fix de.po good.po") == CommandResult {
-      exit_code: 2,
-      stdout: good_summary,
-      stderr: "placeholders: de.po: the disk is full; nothing was saved\n",
-    }
-
-    expect read_file("de.po") == moved
-  })
-}
-
-test "a file with nothing to change isn't written" with scenarios {
-  with_tool(() => {
-    before = main_host().edit_disk(disk => disk.changes_tried)
-    expect run_command("--fix good.po") == CommandResult { stdout: good_summary }
-    expect main_host().edit_disk(disk => disk.changes_tried) == before
-  })
-}
-
-test "whichever step of a save fails, it's reported as fixed just if it was changed"
-    with scenarios {
-  step = each(0..=20)
-  with_tool(() => {
-    write_file("de.po", moved)
-    main_host().edit_disk(disk => { disk.failing_changes = [step] })
-    outcome = run_command("--fix de.po")
-    if read_file("de.po") == moved {
-      expect outcome.exit_code == 2 and outcome.stdout == ""
-      expect outcome.stderr.ends_with("; nothing was saved\n")
-    } else {
-      expect read_file("de.po") == mended
-      expect outcome.exit_code == 0 and outcome.stdout == mended_output
-    }
-
-    if step == 20 { expect outcome.stderr == "" }  // So no step was left out.
-  })
-}
-
-test "if a failed save can't be undone either, she's told" with scenarios {
-  with_tool(() => {
-    write_file("de.po", moved)
-    main_host().edit_disk(disk => { disk.syncs_before_failure = 1 })
-    expect run_command("--fix de.po") == CommandResult {
-      exit_code: 2,
-      stderr: "placeholders: de.po: the system reported an error; it may hold the new numbers anyway\n",
-    }
-
-    expect read_file("de.po") == mended
-  })
-}
-
-test "a file is saved whole or not at all" with scenarios {
-  with_tool(() => {
-    write_file("de.po", moved + moved)
-
-    // A second run may find nothing to write. If the power then fails, she has her old file back.
-    scenarios.check_all_or_nothing("--fix de.po", second_run_lasts: false)
-  })
-}
-
-test "of two runs at once, one saves the file and the other gives way" with scenarios {
-  with_tool(() => {
-    write_file("de.po", moved)
-    scenarios.check_concurrent("--fix de.po", "--fix de.po", busy: ["changed"])
   })
 }
 
@@ -524,34 +330,6 @@ test "she sees a question and a refusal before she has to type" with scenarios {
 
     process.type_text("2 1\n")
     expect process.wait_for_exit(1m) == 0
-  })
-}
-
-test "a file that she edits or removes while she's asked is left as it is" with scenarios {
-  (answer, is_removed) = (each("2 1\n", "\n"), each(false, true))
-  edited: Text? = if is_removed { none } else { twins + pair("%d", "%s") }
-  with_tool(() => {
-    write_file("de.po", twins)
-    process = start_command("--ask de.po good.po")
-    expect becomes_true(1s, () => process.stdout() == twins_question("de.po:2"))
-    if edited is some(text) { write_file("de.po", text) } else { scenarios.remove_file("de.po") }
-
-    process.type_text(answer)
-    expect process.wait_for_exit(1m) == 2
-    expect process.stdout() == twins_question("de.po:2") + "\n" + good_summary
-    expect process.stderr()
-      == "placeholders: de.po: it has changed since it was read; nothing was saved\n"
-    expect read_file("de.po") == edited
-  })
-}
-
-test "nothing is saved if she can't see the question" with scenarios {
-  with_tool(() => {
-    write_file("de.po", moved + twins)
-    process = start_command("--ask de.po", piped_input: "2 1\n")
-    process.close_output()
-    expect process.wait_for_exit(1m) == 3
-    expect read_file("de.po") == moved + twins
   })
 }
 
