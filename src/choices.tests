@@ -1,10 +1,12 @@
+import ./compare { original_of }
+
 fn listed_in(original: Str, translation: Str) -> List<Size>? {
-  asked = try question(Original.new(Message.parse(original)), Message.parse(translation))
+  asked = try question(original_of(original), Message.parse(translation))
   asked.listed.map(choice => choice.position)
 }
 
 fn answered(source: Str, written: Str, line: [u8]) -> Text {
-  original = Original.new(Message.parse(source))
+  original = original_of(source)
   translation = Message.parse(written)
   asked = question(original, translation) else panic("expected a question")
   asked.answer(original, translation, line).numbered.text

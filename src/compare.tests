@@ -1,4 +1,6 @@
-fn original_of(text: Str) -> Original { Original.new(parse_message(text)) }
+pub fn original_of(text: Str, is_plural: Bool = false) -> Original {
+  Original.new(parse_message(text), is_plural)
+}
 
 fn fault_of(original: Str, translation: Str) -> Fault? {
   original_of(original).fault(parse_message(translation))

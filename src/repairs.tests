@@ -1,7 +1,8 @@
+import ./compare { original_of }
 import ./glibc
 
 fn repair_of(original: Str, translation: Str) -> Text? {
-  suggest(Original.new(Message.parse(original)), Message.parse(translation))?.text
+  suggest(original_of(original), Message.parse(translation))?.text
 }
 
 test "the folder can stay ahead of the count" {
@@ -50,7 +51,7 @@ test "there's no repair where numbers can't help" {
 }
 
 test "there's no repair that the C library doesn't agree with" {
-  original = Original.new(Message.parse("%d %s"))
+  original = original_of("%d %s")
   translation = Message.parse("%s %d")
   glibc.Glibc.parse_printf_format.answer_next(glibc.Answer { count: 2, types: [:string, :int] })
   expect suggest(original, translation) is none
@@ -89,7 +90,7 @@ test "what passes in silence, or is suggested, is what she meant" (pieces: Piece
     meant.add("{moved.wording.text}%{order[index] + 1}${moved.conversion.spelling}")
   }
 
-  original = Original.new(Message.parse(source))
+  original = original_of(source)
   outcome = review.review(original, Message.parse(written))
   has_twins = Set.of(pieces.map(piece => piece.conversion)).size < pieces.size
   looks_unmoved =

@@ -1,7 +1,8 @@
+import ./compare { original_of }
 import ./formats
 
-fn review_of(original: Str, translation: Str) -> Review {
-  review(Original.new(compare.parse_message(original)), Message.parse(translation))
+fn review_of(original: Str, translation: Str, is_plural: Bool = false) -> Review {
+  review(original_of(original, is_plural), Message.parse(translation))
 }
 
 const clean = Review { fault: none }
@@ -26,23 +27,20 @@ test "a swap within one type fails if the spelling shows it" {
   expect review_of("%u at %x", "bei %1$x: %2$u") == clean  // Her numbers have the last word.
 }
 
-fn plural_review(original: Str, translation: Str) -> Review {
-  review(Original.new(Message.parse(original), is_plural: true), Message.parse(translation))
-}
-
 test "a plural form may leave out its last argument, with a warning" {
-  expect plural_review("%s: %d files", "%s: eine Datei")
+  expect review_of("%s: %d files", "%s: eine Datei", is_plural: true)
     == Review { fault: none, warnings: [:count_left_out(2)] }
-  expect plural_review("files", "Datei") == clean
-  expect plural_review("%d files in %d folders", "eine Datei in %d Ordnern").warnings
+  expect review_of("files", "Datei", is_plural: true) == clean
+  expect review_of("%d files in %d folders", "eine Datei in %d Ordnern", is_plural: true).warnings
     == [:ambiguous(["%d"], [1, 2]), :count_left_out(2)]
 }
 
 test "a plural form can't leave out any other" {
-  expect plural_review("%d files in %s", "eine Datei in %s").fault is some(:wrong_type(_, _))
-  expect plural_review("%d files in %s", "eine Datei in %2$s").fault == :left_out(1)
-  expect plural_review("%s: %d files", "eine Datei").fault == :left_out(1)
-  expect plural_review("%*d files", "%d Dateien").fault == :wrong_stars("%d")
+  expect review_of("%d files in %s", "eine Datei in %s", is_plural: true).fault
+    is some(:wrong_type(_, _))
+  expect review_of("%d files in %s", "eine Datei in %2$s", is_plural: true).fault == :left_out(1)
+  expect review_of("%s: %d files", "eine Datei", is_plural: true).fault == :left_out(1)
+  expect review_of("%*d files", "%d Dateien", is_plural: true).fault == :wrong_stars("%d")
 }
 
 test "reading more of a string than the original does gets a warning" {
@@ -128,9 +126,8 @@ test "a form may leave out a last argument that's an integer, or any last one if
 
       // The last argument is the one with the highest number, wherever it's written.
       for source in ["{form} {third}", "{third} {form}"] {
-        original = Original.new(Message.parse(source), is_plural)
-        expect (source, review(original, Message.parse(form))) == (source, expected)
-        expect review(original, Message.parse("%1$s")).fault == :left_out(2)
+        expect (source, review_of(source, form, is_plural)) == (source, expected)
+        expect review_of(source, "%1$s", is_plural).fault == :left_out(2)
       }
     }
   }
