@@ -88,6 +88,63 @@ test "--fix changes nothing but the numbers, and then has nothing more to do" wi
   })
 }
 
+test "--fix keeps her escapes, and a second run leaves them alone" with scenarios {
+  start = "#, c-format\nmsgid \"%d in %s\"\n"
+  saved = start + `msgstr "\x25\062$s: \45\061$" "d"` + "\n"
+  summary = "de.po: 1 passed, 0 failed\n"
+  with_tool(() => {
+    write_file("de.po", start + `msgstr "\x25s: \45" "d"` + "\n")
+    expect run_command("--fix de.po")
+      == CommandResult { stdout: "de.po:3: fixed: \"%2$s: %1$d\"\n\n{summary}" }
+    expect read_file("de.po") == saved
+
+    expect run_command("--fix de.po") == CommandResult { stdout: summary }
+    expect read_file("de.po") == saved
+  })
+}
+
+test "--fix leaves each form of a faulty original to the report" with scenarios {
+  contents = """
+    #, c-format
+    msgctxt "status"
+    msgid "%s file"
+    msgid_plural "%d files"
+    msgstr[0] "%d Datei"
+    msgstr[1] ""
+
+    #, c-format
+    msgid "%2$s only"
+    msgstr "nur %s"
+
+    """
+  stdout = """
+    de.po:5: error: in the original, it reads argument 1 as both an int and a string
+      singular:    "%s file"
+      context:     "status"
+      original:    "%d files"
+      translation: "%d Datei"
+      advice:      tell the programmer, who can mend it or mark it no-c-format
+
+    de.po:6: error: in the original, it reads argument 1 as both an int and a string
+      singular:    "%s file"
+      context:     "status"
+      original:    "%d files"
+      translation: ""
+      advice:      tell the programmer, who can mend it or mark it no-c-format
+
+    de.po:10: error: in the original, it leaves out argument 1
+      original:    "%2$s only"
+      translation: "nur %s"
+      advice:      tell the programmer, who can mend it or mark it no-c-format
+
+    de.po: 0 passed, 3 failed
+
+    """
+  with_tool(() => {
+    expect run_on(contents, "--fix") == CommandResult { exit_code: 1, stdout }
+  })
+}
+
 test "--fix does what pasting each of the report's repairs would" (drafts: Drafts) with scenarios {
   contents = draft_catalog(drafts)
   with_tool(() => {

@@ -40,6 +40,54 @@ test "a stray #~ line keeps the flags above it, and an obsolete entry takes them
   with_tool(() => { expect run_on(contents, "--fix") == CommandResult { stdout } })
 }
 
+test "every line of flags counts for skipping and sharing, and the last for a macro"
+    with scenarios {
+  contents = """
+    #~ #, no-c-format
+    msgid "%a %d"
+    msgstr "%d %a"
+
+    #! no-c-format
+    #, fuzzy
+    msgid "%a, %d"
+    msgstr "%d, %a"
+
+    #, python-format
+    #, c-format
+    msgid "%d in %s"
+    msgstr "%s: %d"
+
+    #, c-format
+    #, fuzzy
+    msgid "%jd bytes"
+    msgstr "%<PRIdMAX> Bytes"
+
+    #, fuzzy
+    #, c-format
+    msgid "%jd bytes in %s"
+    msgstr "In %s: %<PRIdMAX> Bytes"
+
+    """
+  stdout = """
+    de.po:23: fixed: "In %2$s: %1$<PRIdMAX> Bytes"
+
+    de.po:13: error: it reads argument 1 as a string, but the program passes an int
+    de.po:13: warning: the entry is also python-format, which numbers could break
+      original:    "%d in %s"
+      translation: "%s: %d"
+
+    de.po:18: error: gettext won't expand "%<PRIdMAX>" unless the entry's last line of flags says c-format
+      original:    "%jd bytes"
+      translation: "%<PRIdMAX> Bytes"
+
+    de.po: 1 passed, 2 failed, 2 skipped as not printf formats
+
+    """
+  with_tool(() => {
+    expect run_on(contents, "--fix") == CommandResult { exit_code: 1, stdout }
+  })
+}
+
 test "a shared entry gets no question and no remembered answer" with scenarios {
   contents = """
     #, c-format
@@ -112,6 +160,53 @@ test "a shared entry gets no repair, and its warning names the first other forma
     """
   with_tool(() => {
     expect run_on(contents, "--fix") == CommandResult { exit_code: 1, stdout }
+  })
+}
+
+test "a shared entry is only warned of numbers where it would have had a repair" with scenarios {
+  contents = """
+    #, c-format
+    msgid "%d bytes of tag %.4s"
+    msgstr "Tag %s: %d Bytes"
+
+    #, c-format, python-format
+    msgid "%d bytes of key %.4s"
+    msgstr "Schlüssel %s: %d Bytes"
+
+    #, c-format, python-format
+    msgid "Tag %.4s"
+    msgstr "Marke %s"
+
+    #, c-format, python-format
+    msgid "%d files"
+    msgstr "%s Dateien"
+
+    """
+  stdout = """
+    de.po:3: error: it reads argument 1 as a string, but the program passes an int
+    de.po:3: warning: in the repair, "%2$s" reads past the original's limit of 4, which is safe only if the program's string has an end marker
+      original:    "%d bytes of tag %.4s"
+      translation: "Tag %s: %d Bytes"
+      repair:      "Tag %2$s: %1$d Bytes"
+
+    de.po:7: error: it reads argument 1 as a string, but the program passes an int
+    de.po:7: warning: the entry is also python-format, which numbers could break
+      original:    "%d bytes of key %.4s"
+      translation: "Schlüssel %s: %d Bytes"
+
+    de.po:11: warning: "%s" reads past the original's limit of 4, which is safe only if the program's string has an end marker
+      original:    "Tag %.4s"
+      translation: "Marke %s"
+
+    de.po:15: error: it reads argument 1 as a string, but the program passes an int
+      original:    "%d files"
+      translation: "%s Dateien"
+
+    de.po: 1 passed (1 with warnings), 3 failed
+
+    """
+  with_tool(() => {
+    expect run_on(contents) == CommandResult { exit_code: 1, stdout }
   })
 }
 

@@ -194,6 +194,53 @@ test "an answer isn't put into another wording, which may have another order" wi
   })
 }
 
+test "each wording keeps its own answer from one context to the next" with scenarios {
+  contents = """
+    #, c-format
+    msgctxt "menu"
+    msgid "Copy %s to %s"
+    msgstr "Nach %s wird %s kopiert"
+
+    #, c-format
+    msgctxt "button"
+    msgid "Copy %s to %s"
+    msgstr "%s wird nach %s kopiert"
+
+    #, c-format
+    msgctxt "tooltip"
+    msgid "Copy %s to %s"
+    msgstr "Nach %s wird %s kopiert"
+
+    #, c-format
+    msgctxt "status"
+    msgid "Copy %s to %s"
+    msgstr "%s wird nach %s kopiert"
+
+    """
+  stdout = """
+    de.po:4: which arguments go with "%s" and "%s"?
+      context:     "menu"
+      arguments:   "Copy %1$s to %2$s"
+      translation: "Nach %s wird %s kopiert"
+
+    de.po:9: which arguments go with "%s" and "%s"?
+      context:     "button"
+      arguments:   "Copy %1$s to %2$s"
+      translation: "%s wird nach %s kopiert"
+
+    de.po:4: fixed: "Nach %2$s wird %1$s kopiert"
+    de.po:9: fixed: "%1$s wird nach %2$s kopiert"
+    de.po:14: fixed: "Nach %2$s wird %1$s kopiert"
+    de.po:19: fixed: "%1$s wird nach %2$s kopiert"
+
+    de.po: 4 passed, 0 failed
+
+    """
+  with_tool(() => {
+    expect run_on(contents, "--ask", "2 1\n1 2\n") == CommandResult { stdout }
+  })
+}
+
 test "another original, or another list of placeholders, isn't a repeat" with scenarios {
   other = each(pair("%s To %s", "%s, %s"), pair("%s to %s", "%3$s, %s"))
   with_tool(() => {
@@ -326,6 +373,25 @@ fn Copied.warning(self) -> Text {
       arguments:   "Copy %1$s to %2$s"
 
     """
+}
+
+test "a skip holds for its own file under any name, and not for a copy of it" with scenarios {
+  contents = copies([:menu, :button])
+  stdout = "{Copied.menu.question()}\n{Copied.button.question()}\n{Copied.button.fixed()}\n"
+  summaries = """
+    de.po: 2 passed (1 with warnings), 0 failed
+    ./de.po: 2 passed (1 with warnings), 0 failed
+    de_AT.po:4: fixed: "Nach %2$s wird %1$s kopiert"
+    de_AT.po:9: fixed: "Nach %2$s wird %1$s kopiert"
+
+    de_AT.po: 2 passed, 0 failed
+
+    """
+  with_tool(() => {
+    files: List<(Text, Text)> = [("de.po", contents), ("de_AT.po", contents)]
+    expect run_on_files(files, "--ask -q de.po ./de.po de_AT.po", "\n2 1\n")
+      == CommandResult { stdout: stdout + summaries }
+  })
 }
 
 test "neither a refusal nor a skip is remembered, and the next run remembers nothing"

@@ -2,7 +2,7 @@
 import server/scenarios { CommandResult, run_command, write_file }
 import ../main { with_tool }
 import ./drafts { Preamble }
-import ./helpers { error_for, pair, run_on }
+import ./helpers { error_for, pair, run_on, run_on_files }
 
 test "a moved folder name fails, and its repair passes" with scenarios {
   stdout = """
@@ -91,6 +91,64 @@ test "each fault is explained" with scenarios {
       .contains(`error: gettext may not expand "%<PRIu8>" in a message that also has "%b"`)
     expect error_for("%1$d %1$s", "a")
       == "in the original, it reads argument 1 as both an int and a string"
+  })
+}
+
+test "a fault comes with a repair only if numbers can mend it" with scenarios {
+  contents = """
+    #, c-format
+    msgid "%u at %x"
+    msgstr "Bei %x: %u"
+
+    #, c-format
+    msgid "%d%% of the files"
+    msgstr "50% der Dateien"
+
+    #, c-format
+    msgid "Failed: %m"
+    msgstr "Fehler"
+
+    #, c-format
+    msgid "Done"
+    msgstr "Fertig%n"
+
+    #, c-format
+    msgid "%d files in %s"
+    msgstr "In %2$s: %d Dateien"
+
+    """
+  stdout = """
+    de.po:3: error: "%x" gets argument 1, but the original writes another argument that way
+      original:    "%u at %x"
+      translation: "Bei %x: %u"
+      repair:      "Bei %2$x: %1$u"
+
+    de.po:7: error: printf would take "% d" for a placeholder; write %% for a percent sign
+      original:    "%d%% of the files"
+      translation: "50% der Dateien"
+
+    de.po:11: error: it has %m, the system's error text, 0 times, and the original has it 1 time
+      original:    "Failed: %m"
+      translation: "Fehler"
+
+    de.po:15: error: "%n" would write to the program's memory; write %% for a percent sign
+      original:    "Done"
+      translation: "Fertig%n"
+
+    de.po:19: error: it has numbers on only some of its placeholders
+      original:    "%d files in %s"
+      translation: "In %2$s: %d Dateien"
+      repair:      "In %2$s: %1$d Dateien"
+
+    de.po: 0 passed, 5 failed
+
+    """
+  with_tool(() => {
+    expect run_on_files([("de.po", contents)], "de.po missing.po") == CommandResult {
+      exit_code: 2,
+      stdout,
+      stderr: "placeholders: missing.po: no such file or folder\n",
+    }
   })
 }
 
