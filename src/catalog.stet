@@ -1,8 +1,8 @@
 // Reads a gettext PO file, which is how translators keep their messages.
 import scan { Scanner }
 
-// One `msgstr` or `msgstr[N]`. `start` is the offset in the file just after the keyword.
-pub data Translation { keyword: Text, line: Int, start: Size, text: Text }
+// One `msgstr` or `msgstr[N]`, as the file has it. `start` is the offset just after the keyword.
+pub data Form { keyword: Text, line: Int, start: Size, text: Text }
 
 pub data Entry {
   flags: List<Text>,     // from the `#,` comments, such as c-format
@@ -10,14 +10,14 @@ pub data Entry {
   context: Text?,
   singular: Text,
   plural: Text?,
-  translations: List<Translation>,
+  forms: List<Form>,
 }
 
 pub fn Entry.is_header(self) -> Bool {
   @singular.is_empty() and @plural is none and @context is none
 }
 
-pub fn Entry.is_translated(self) -> Bool { @translations.any(form => not form.text.is_empty()) }
+pub fn Entry.is_translated(self) -> Bool { @forms.any(form => not form.text.is_empty()) }
 
 const c_flags: List<Text> = ["c-format", "possible-c-format"]
 const not_c_flags: List<Text> = ["no-c-format", "impossible-c-format"]
@@ -116,7 +116,7 @@ fn read_string(edit input: Scanner) -> Text {
 }
 
 // Returns where each byte of its text is written, in the file that it was read from.
-pub fn Translation.spans(self, file: Str) -> List<Span> {
+pub fn Form.spans(self, file: Str) -> List<Span> {
   var input = scan.new(file[@start..]), spans = List<Span>()
   read_pieces(edit input, (piece, place) => {
     for index in 0..piece.size {
@@ -188,11 +188,11 @@ fn read_field(edit input: Scanner, keyword: Str) -> Text? {
   if input.eat_keyword(keyword, word_characters) { read_string(edit input) } else { none }
 }
 
-fn read_translation(edit input: Scanner, lines: scan.LineIndex, keyword: Str) -> Translation? {
+fn read_form(edit input: Scanner, lines: scan.LineIndex, keyword: Str) -> Form? {
   _ = input.skip_to_token()
   line = lines.line_at(input.offset())
   start = input.offset() + keyword.size
-  Translation { keyword, line, start, text: try read_field(edit input, keyword) }
+  Form { keyword, line, start, text: try read_field(edit input, keyword) }
 }
 
 fn read_entry(edit input: Scanner, lines: scan.LineIndex, flags: [List<Text>]) -> Entry {
@@ -201,12 +201,12 @@ fn read_entry(edit input: Scanner, lines: scan.LineIndex, flags: [List<Text>]) -
   plural = read_field(edit input, "msgid_plural")
 
   keyword = if plural is none { "msgstr" } else { "msgstr[0]" }
-  first = read_translation(edit input, lines, keyword) else fail input.error("expected {keyword}")
+  first = read_form(edit input, lines, keyword) else fail input.error("expected {keyword}")
 
-  var translations: List<Translation> = [first]
+  var forms: List<Form> = [first]
   while plural is not none {
-    next = read_translation(edit input, lines, "msgstr[{translations.size}]") else break
-    translations.push(next)
+    next = read_form(edit input, lines, "msgstr[{forms.size}]") else break
+    forms.push(next)
   }
 
   Entry {
@@ -215,7 +215,7 @@ fn read_entry(edit input: Scanner, lines: scan.LineIndex, flags: [List<Text>]) -
     context,
     singular,
     plural,
-    translations,
+    forms,
   }
 }
 

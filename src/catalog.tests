@@ -29,14 +29,14 @@ test "a catalog is read, with either line ending and a byte-order mark" {
     context: "status",
     singular: "%d file",
     plural: "%d files",
-    translations: [
-      Translation {
+    forms: [
+      Form {
         keyword: "msgstr[0]",
         line: 11,
         start: file.cut_text(` "%d Datei"`).0.size,
         text: "%d Datei",
       },
-      Translation {
+      Form {
         keyword: "msgstr[1]",
         line: 12,
         start: file.cut_text("[1]").0.size + 3,
@@ -55,7 +55,7 @@ test "an escape can't hide a placeholder" {
 
 test "each byte of a translation is found in the file" {
   file = each("", "\u{feff}") + `msgid "ö" msgstr "" "a\045" "\x25s\n"` + "\r\n" + `"bc\45" # "d"`
-  spans = only_entry(file).translations[0].spans(file)
+  spans = only_entry(file).forms[0].spans(file)
   expect spans.map(span => Text(file[span.start..span.end]))
     == ["a", `\045`, `\x25`, "s", `\n`, "b", "c", `\45`]
 }

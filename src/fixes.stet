@@ -1,7 +1,7 @@
 // Decides which of a catalog's translations get new numbers.
 import io
 import ./asking
-import ./catalog { Entry, Translation, quote }
+import ./catalog { Entry, Form, quote }
 import ./choices { Question }
 import ./compare { Original }
 import ./matching
@@ -24,7 +24,7 @@ pub data Session {
   skipped: Set<Spot> = Set(),  // These come up again if their file is named twice.
 }
 
-fn Session.spot(self, entry: Entry, form: Translation) -> Spot {
+fn Session.spot(self, entry: Entry, form: Form) -> Spot {
   Spot {
     real_path: @real_path,
     line: form.line,
@@ -38,9 +38,9 @@ fn Session.spot(self, entry: Entry, form: Translation) -> Spot {
 pub type Mode = check | fix | ask(Session)
 
 // Whether `numbered` passes the check, and is her translation but for its numbers.
-spec fn is_sound(original: Original, translated: Message, numbered: Message) -> Bool {
+spec fn is_sound(original: Original, translation: Message, numbered: Message) -> Bool {
   review.review(original, numbered).fault is none
-    and wording.differs_only_in_numbers(numbered.text, translated.text)
+    and wording.differs_only_in_numbers(numbered.text, translation.text)
 }
 
 // Returns the translation as she numbers it, now or earlier, or none if the choice stays open.
@@ -48,18 +48,18 @@ fn Session.settle(
   edit self,
   file_name: Str,
   entry: Entry,
-  form: Translation,
+  form: Form,
   original: Original,
-  translated: Message,
+  translation: Message,
   question: Question,
 ) -> Message? {
-  claim if succeeds and result is some(numbered) { is_sound(original, translated, numbered) }
+  claim if succeeds and result is some(numbered) { is_sound(original, translation, numbered) }
 
   // The text is her answer to this question, or else one that she gave before on this topic.
-  spec topic = memory.topic(original, translated, question)
+  spec topic = memory.topic(original, translation, question)
   claim if succeeds and result is some(numbered) {
     (any asking.ask(_, _, against, about, _) returned :answered(answer) {
-      against == original and about == translated and answer.numbered == numbered
+      against == original and about == translation and answer.numbered == numbered
     }) or ((old @memory).answers.get(topic) is some(earlier) and earlier.text == numbered.text)
   }
 
@@ -80,15 +80,15 @@ fn Session.settle(
       or (other == topic and asking.ask returned :answered(_))
   }
 
-  if @memory.recall(original, translated, question) is some(numbered) {
+  if @memory.recall(original, translation, question) is some(numbered) {
     return if @skipped.has(@spot(entry, form)) { none } else { numbered }
   }
 
   if @has_input_ended { return none }
 
-  match asking.ask("{file_name}:{form.line}", entry, original, translated, question) {
+  match asking.ask("{file_name}:{form.line}", entry, original, translation, question) {
     :answered(answer) => {
-      @memory.remember(memory.topic(original, translated, question), answer)
+      @memory.remember(memory.topic(original, translation, question), answer)
       return answer.numbered
     }
     :skipped => @skipped.add(@spot(entry, form))
@@ -102,41 +102,41 @@ fn Session.settle(
 fn renumber(
   file_name: Str,
   entry: Entry,
-  form: Translation,
+  form: Form,
   original: Original,
-  translated: Message,
+  translation: Message,
   edit mode: Mode,
 ) -> Message? {
-  claim if succeeds and result is some(numbered) { is_sound(original, translated, numbered) }
+  claim if succeeds and result is some(numbered) { is_sound(original, translation, numbered) }
 
   // If nothing shows which placeholder is which, it can only be numbered by her answer.
   spec sources = original.message.format.placeholders
   claim if succeeds
       and result is some(numbered)
-      and matching.has_open_choice(sources, translated.format.placeholders) {
+      and matching.has_open_choice(sources, translation.format.placeholders) {
     any Session.settle(_, _, _, _, against, about, _) returned some(answer) {
-      against == original and about == translated and answer == numbered
+      against == original and about == translation and answer == numbered
     }
   }
 
   // Without --ask, a new text can only be the repair.
   claim if succeeds and result is some(numbered) and old mode is not :ask(_) {
     any repairs.suggest(against, about) returned some(repair) {
-      against == original and about == translated and repair == numbered
+      against == original and about == translation and repair == numbered
     }
   }
 
-  outcome = review.review(original, translated)
+  outcome = review.review(original, translation)
   if not outcome.has_ambiguity() {
-    return if outcome.fault is none { none } else { repairs.suggest(original, translated) }
+    return if outcome.fault is none { none } else { repairs.suggest(original, translation) }
   }
 
   :ask(session) = edit mode else return none
-  question = try choices.question(original, translated)
-  session.settle(file_name, entry, form, original, translated, question)
+  question = try choices.question(original, translation)
+  session.settle(file_name, entry, form, original, translation, question)
 }
 
-fn new_text(file_name: Str, entry: Entry, form: Translation, edit mode: Mode) -> Text? {
+fn new_text(file_name: Str, entry: Entry, form: Form, edit mode: Mode) -> Text? {
   // It's this form that was numbered, against this entry's original.
   claim if succeeds and result is some(text) {
     any renumber(_, _, _, source, message, _) returned some(made) {
@@ -148,8 +148,8 @@ fn new_text(file_name: Str, entry: Entry, form: Translation, edit mode: Mode) ->
 
   // Numbers can't mend these faults, and the report will show them.
   original = report.parse_original(entry) catch _ { return none }
-  translated = report.parse_translation(entry, form) catch _ { return none }
-  numbered = try renumber(file_name, entry, form, original, translated, edit mode)
+  translation = report.parse_form(entry, form) catch _ { return none }
+  numbered = try renumber(file_name, entry, form, original, translation, edit mode)
   numbered.text
 }
 
@@ -177,7 +177,7 @@ pub fn find(file_name: Str, entries: [Entry], edit mode: Mode) -> List<Change> {
     if entry.is_header() or not entry.is_translated() or not entry.is_printf() { continue }
     if entry.other_format() is not none { continue }  // Its other language may have no `N$`.
 
-    for form in entry.translations {
+    for form in entry.forms {
       if new_text(file_name, entry, form, edit mode) is some(text) {
         changes.push(Change { form, text })
       }

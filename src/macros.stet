@@ -14,18 +14,18 @@ fn is_never_looked_up(entry: Entry) -> Bool {
   not entry.expands_macros and first_macro(singular) is not none
 }
 
-// Fails if printf could be handed this translation with a macro still in it.
-pub fn check(entry: Entry, translation: Format) {
+// Fails if printf could be handed a translation of this format with a macro still in it.
+pub fn check(entry: Entry, format: Format) {
   claim if fails {
-    any found in translation.placeholders { found.conversion.is_macro() }
+    any found in format.placeholders { found.conversion.is_macro() }
   }
 
-  macro = first_macro(translation) else return
+  macro = first_macro(format) else return
   if is_never_looked_up(entry) { return }
   if not entry.expands_macros { fail Fault.macro_without_flag(macro) }
 
   // msgfmt expands nothing in a format that it can't parse, and 0.21 doesn't know %b.
-  for found in translation.placeholders {
+  for found in format.placeholders {
     if found.conversion.letter is 'b' | 'B' { fail Fault.macro_with_binary(macro, found.written) }
   }
 }

@@ -1,6 +1,6 @@
 // Checks every entry of a catalog, and writes up what was found.
 import printf
-import ./catalog { Entry, Translation, quote }
+import ./catalog { Entry, Form, quote }
 import ./compare { Fault, Original }
 import ./explain
 import ./formats
@@ -22,18 +22,18 @@ pub type Report {
 
 // The header, an untranslated entry and another language's format are all that's excused. The
 // header is the one entry that has no original text at all.
-pub spec fn forms_to_check(entry: Entry) -> [Translation] {
+pub spec fn forms_to_check(entry: Entry) -> [Form] {
   is_header = entry.singular == "" and entry.plural is none and entry.context is none
-  is_untranslated = every form in entry.translations { form.text == "" }
-  if is_header or is_untranslated or not entry.is_printf() { [] } else { entry.translations }
+  is_untranslated = every form in entry.forms { form.text == "" }
+  if is_header or is_untranslated or not entry.is_printf() { [] } else { entry.forms }
 }
 
 // Whether the form reads only arguments that its original takes, each as the original's type.
 // It starts from the entry's own texts, so it also holds the code to comparing the right ones.
-spec fn has_right_types(entry: Entry, form: Translation) -> Bool {
+spec fn has_right_types(entry: Entry, form: Form) -> Bool {
   formats.parse(entry.plural else entry.singular) returns original
-    and formats.parse(form.text) returns translated
-    and every read in translated.all_reads() {
+    and formats.parse(form.text) returns translation
+    and every read in translation.all_reads() {
       (any source in original.all_reads() { source.argument == read.argument })
         and every source in original.all_reads() {
           source.argument != read.argument or source.kind == read.kind
@@ -42,17 +42,17 @@ spec fn has_right_types(entry: Entry, form: Translation) -> Bool {
 }
 
 // Whether the form reads every argument of its original, but for one that a plural may leave out.
-spec fn keeps_arguments(entry: Entry, form: Translation) -> Bool {
+spec fn keeps_arguments(entry: Entry, form: Form) -> Bool {
   formats.parse(entry.plural else entry.singular) returns original
-    and formats.parse(form.text) returns translated
+    and formats.parse(form.text) returns translation
     and every source in original.all_reads() {
-      (any read in translated.all_reads() { read.argument == source.argument })
+      (any read in translation.all_reads() { read.argument == source.argument })
         or (entry.plural is not none and compare.may_leave_out(original, source.argument))
     }
 }
 
 // Whether the form has some text, and has neither garbled an argument nor lost one.
-spec fn is_intact(entry: Entry, form: Translation) -> Bool {
+spec fn is_intact(entry: Entry, form: Form) -> Bool {
   form.text != "" and has_right_types(entry, form) and keeps_arguments(entry, form)
 }
 
@@ -95,60 +95,60 @@ pub fn parse_original(entry: Entry) -> Original {
 
 // An entry is only checked if it has a filled form, so an empty one is a gap in a plural. The
 // program would print no text for it, or if it's the first, msgfmt would drop the whole entry.
-fn check_filled(translation: Translation) {
-  claim fails == (translation.text == "")
+fn check_filled(form: Form) {
+  claim fails == (form.text == "")
 
-  if translation.text.is_empty() { fail Fault.empty_form }
+  if form.text.is_empty() { fail Fault.empty_form }
 }
 
-pub fn parse_translation(entry: Entry, translation: Translation) -> Message {
-  claim if succeeds { result.text == translation.text }
+pub fn parse_form(entry: Entry, form: Form) -> Message {
+  claim if succeeds { result.text == form.text }
 
-  check_filled(translation)
-  translated = compare.parse_message(translation.text)
-  macros.check(entry, translated.format)
-  translated
+  check_filled(form)
+  translation = compare.parse_message(form.text)
+  macros.check(entry, translation.format)
+  translation
 }
 
-fn Report.add_heading(edit self, translation: Translation, severity: Str, text: Str) {
-  @findings.add("{@file_name}:{translation.line}: {severity}: {text}\n")
+fn Report.add_heading(edit self, form: Form, severity: Str, text: Str) {
+  @findings.add("{@file_name}:{form.line}: {severity}: {text}\n")
 }
 
 fn Report.add_detail(edit self, label: Str, text: Str) {
   @findings.add(explain.detail(label, text))
 }
 
-fn Report.add_pair(edit self, entry: Entry, translation: Translation) {
+fn Report.add_pair(edit self, entry: Entry, form: Form) {
   if entry.context is some(context) { @add_detail("context", quote(context)) }
   @add_detail("original", quote(original_text(entry)))
-  @add_detail("translation", quote(translation.text))
+  @add_detail("translation", quote(form.text))
 }
 
-fn Report.add_fault(edit self, translation: Translation, fault: Fault) {
+fn Report.add_fault(edit self, form: Form, fault: Fault) {
   @failed += 1
-  @add_heading(translation, "error", explain.describe_fault(fault))
+  @add_heading(form, "error", explain.describe_fault(fault))
 }
 
 fn Report.check_messages(
   edit self,
   entry: Entry,
-  translation: Translation,
+  form: Form,
   original: Original,
-  translated: Message,
+  translation: Message,
 ) {
-  spec passes = review.review(original, translated).fault is none
+  spec passes = review.review(original, translation).fault is none
   claim @passed == old @passed + Int(passes) and @failed == old @failed + Int(not passes)
 
   // What's shown as a repair is the text of one that was suggested for this pair.
   claim before Report.add_detail(_, label, text) {
     label != "repair" or any repairs.suggest(source, written) returned some(repair) {
-      source == original and written == translated and text == quote(repair.text)
+      source == original and written == translation and text == quote(repair.text)
     }
   }
 
-  outcome = review.review(original, translated)
+  outcome = review.review(original, translation)
   if outcome.fault is some(fault) {
-    @add_fault(translation, fault)
+    @add_fault(form, fault)
   } else {
     @passed += 1
     if outcome.warnings.is_empty() { return }
@@ -157,23 +157,23 @@ fn Report.check_messages(
   }
 
   for warning in outcome.warnings {
-    @add_heading(translation, "warning", explain.describe_warning(warning))
+    @add_heading(form, "warning", explain.describe_warning(warning))
   }
 
-  var suggested = if outcome.fault is none { none } else { repairs.suggest(original, translated) }
+  var suggested = if outcome.fault is none { none } else { repairs.suggest(original, translation) }
   if entry.other_format() is some(flag) and (suggested is not none or outcome.has_ambiguity()) {
-    @add_heading(translation, "warning", explain.describe_sharing(flag))
+    @add_heading(form, "warning", explain.describe_sharing(flag))
     suggested = none
   }
 
   // She may hand a repair in without checking again, so it comes with its own warnings.
   if suggested is some(repair) {
     for warning in review.review(original, repair).warnings {
-      @add_heading(translation, "warning", "in the repair, {explain.describe_warning(warning)}")
+      @add_heading(form, "warning", "in the repair, {explain.describe_warning(warning)}")
     }
   }
 
-  @add_pair(entry, translation)
+  @add_pair(entry, form)
   if outcome.has_ambiguity() {
     @add_detail("arguments", quote(original.message.format.with_numbers()))
   }
@@ -183,7 +183,7 @@ fn Report.check_messages(
   @findings.add("\n")
 }
 
-fn Report.check_translation(edit self, entry: Entry, translation: Translation) {
+fn Report.check_form(edit self, entry: Entry, form: Form) {
   // It's counted once, as passed or as failed.
   claim @passed >= old @passed and @failed >= old @failed
   claim @passed + @failed == old @passed + old @failed + 1
@@ -192,35 +192,35 @@ fn Report.check_translation(edit self, entry: Entry, translation: Translation) {
   claim (@failed == old @failed) == found_no_fault()
   claim if @failed == old @failed {
     any parse_original(asked) returned original {
-      asked == entry and any compare.parse_message(text) returned translated {
-        text == translation.text and review.review(original, translated).fault is none
+      asked == entry and any compare.parse_message(text) returned translation {
+        text == form.text and review.review(original, translation).fault is none
       }
     }
   }
 
-  claim @failed > old @failed or is_intact(entry, translation)
+  claim @failed > old @failed or is_intact(entry, form)
 
   // A shared entry is never offered a repair.
   claim before Report.add_detail(_, label, _) { label != "repair" or not entry.is_shared() }
 
   original = parse_original(entry) catch fault {
     @failed += 1
-    @add_heading(translation, "error", "in the original, {explain.describe_fault(fault)}")
+    @add_heading(form, "error", "in the original, {explain.describe_fault(fault)}")
     if entry.plural is not none { @add_detail("singular", quote(entry.singular)) }
-    @add_pair(entry, translation)
+    @add_pair(entry, form)
     @add_detail("advice", "tell the programmer, who can mend it or mark it no-c-format")
     @findings.add("\n")
     return
   }
 
-  translated = parse_translation(entry, translation) catch fault {
-    @add_fault(translation, fault)
-    @add_pair(entry, translation)
+  translation = parse_form(entry, form) catch fault {
+    @add_fault(form, fault)
+    @add_pair(entry, form)
     @findings.add("\n")
     return
   }
 
-  @check_messages(entry, translation, original, translated)
+  @check_messages(entry, form, original, translation)
 }
 
 fn Report.check_entry(edit self, entry: Entry) {
@@ -236,11 +236,11 @@ fn Report.check_entry(edit self, entry: Entry) {
     @not_printf += 1
   } else {
     spec failed_before = @failed
-    for index, translation in entry.translations {
+    for index, form in entry.forms {
       invariant @failed
-        >= failed_before + entry.translations[..index].count(form => not is_intact(entry, form))
+        >= failed_before + entry.forms[..index].count(form => not is_intact(entry, form))
 
-      @check_translation(entry, translation)
+      @check_form(entry, form)
     }
   }
 }

@@ -1,8 +1,8 @@
 // Writes new numbers into a catalog's text, and leaves every other byte as the translator wrote it.
-import ./catalog { Catalog, Entry, Span, Translation }
+import ./catalog { Catalog, Entry, Span, Form }
 
 // A new text for one of the catalog's translations, which differs from it only in its numbers.
-pub data Change { form: Translation, text: Text }
+pub data Change { form: Form, text: Text }
 
 // What to write in place of a part of the file.
 data Edit { place: Span, text: Text }
@@ -78,8 +78,8 @@ fn contents(entries: [Entry], changes: [Change]) -> List<Entry> {
   texts = Map.of(changes, change => (change.form.start, change.text))
   entries.map(entry => Entry {
     ..entry,
-    translations: entry.translations.map(form => {
-      Translation { ..form, start: 0, text: texts.get(form.start) else form.text }
+    forms: entry.forms.map(form => {
+      Form { ..form, start: 0, text: texts.get(form.start) else form.text }
     }),
   })
 }

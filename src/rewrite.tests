@@ -6,7 +6,7 @@ const start = `msgid "%d" msgstr `
 // Returns how the strings are written once they say `text`.
 fn rewritten(strings: Str, text: Str) -> Text {
   source = Catalog.new(start + strings)
-  change = Change { form: source.entries[0].translations[0], text }
+  change = Change { form: source.entries[0].forms[0], text }
   apply(source, [change]).text.trim_prefix(start)
 }
 
@@ -99,7 +99,7 @@ test "however a translation is written, just its numbers are added" (looks: Look
     model_file(model_string("a%-*.*s %05d", looks, []), model_string("%x%s", looks, []))
   )
 
-  forms = source.entries[0].translations
+  forms = source.entries[0].forms
   changes = [
     Change { form: forms[0], text: "a%12$-*7$.*8$s %1$05d" },
     Change { form: forms[2], text: "%9$x%2$s" },
@@ -114,6 +114,6 @@ test "however a translation is written, just its numbers are added" (looks: Look
 test "however its old numbers are written, the new ones read back" (looks: Looks) {
   strings = model_string("%12$*2$s %3$05d %s", looks, [])
   changed = rewritten(strings, "%4$*2$s %10$05d %1$s")
-  expect catalog.parse(start + changed)[0].translations[0].text == "%4$*2$s %10$05d %1$s"
+  expect catalog.parse(start + changed)[0].forms[0].text == "%4$*2$s %10$05d %1$s"
   expect changed.count("\"") == strings.count("\"") and changed.count("\n") == strings.count("\n")
 }

@@ -244,17 +244,17 @@ test "pasting a repair brings no warning that wasn't shown with it" with scenari
 }
 
 // Each is a translation of "%d: %s, %s", with the headings that it should get.
-table Form  | text: Str             | fails_check: Bool | warns: Bool {
-  numbered  | "%3$s, %2$s: %1$d"    | false             | false
-  unsettled | "%d: %s; %s"          | false             | true
-  moved     | "%s, %s: %d"          | true              | true
-  hidden    | `%1$d %2$s %3$\154s`  | true              | false
-  malformed | "%1$d: %2$s, %3$s 5%" | true              | false
-  empty     | ""                    | true              | false
+table ModelForm | text: Str             | fails_check: Bool | warns: Bool {
+  numbered      | "%3$s, %2$s: %1$d"    | false             | false
+  unsettled     | "%d: %s; %s"          | false             | true
+  moved         | "%s, %s: %d"          | true              | true
+  hidden        | `%1$d %2$s %3$\154s`  | true              | false
+  malformed     | "%1$d: %2$s, %3$s 5%" | true              | false
+  empty         | ""                    | true              | false
 }
 
-type Forms = List<Form> where 1 <= it.size <= 4
-data ModelEntry { preamble: Preamble, forms: Forms, has_faulty_original: Bool }
+type ModelForms = List<ModelForm> where 1 <= it.size <= 4
+data ModelEntry { preamble: Preamble, forms: ModelForms, has_faulty_original: Bool }
 type ModelEntries = List<ModelEntry> where it.size <= 5
 type ModelFiles = List<ModelEntries> where 1 <= it.size <= 3
 
