@@ -1,4 +1,5 @@
-// Puts a question to the translator, and reads her replies until one settles it.
+// Puts a question to the translator, and reads her reply. At a terminal she can try again after a
+// refusal. Anywhere else, each question takes just one line.
 import io
 import system
 import ./catalog { Entry, quote }

@@ -6,8 +6,8 @@ import ./repairs
 import ./review
 import ./wording
 
-// A placeholder that she has to number, and the index of its match.
-pub data Choice { position: Size, group: Size }
+// A placeholder that she has to number, and which of the question's matches has it.
+pub data Choice { position: Size, match_index: Size }
 
 // `listed` is in her word order.
 pub data Question { matches: List<Match>, listed: List<Choice> }
@@ -15,16 +15,16 @@ pub data Question { matches: List<Match>, listed: List<Choice> }
 pub type Refusal = not_offered | fails_check(Fault)
 
 // Whether an argument's number is enough to pick one of its candidates, stars and all.
-fn has_distinct_values(group: Match) -> Bool {
-  Set.of(group.candidates.map(binding => binding.value)).size == group.candidates.size
+fn has_distinct_values(matched: Match) -> Bool {
+  Set.of(matched.candidates.map(binding => binding.value)).size == matched.candidates.size
 }
 
 // Returns none if there's nothing to choose, or if a number couldn't settle it.
 pub fn question(original: Original, translation: Message) -> Question? {
   // She's asked about every placeholder whose match leaves more than one candidate.
   claim if result is some(asked) {
-    every group in asked.matches {
-      group.candidates.size == 1 or every position in group.positions {
+    every matched in asked.matches {
+      matched.candidates.size == 1 or every position in matched.positions {
         any choice in asked.listed { choice.position == position }
       }
     }
@@ -39,10 +39,10 @@ pub fn question(original: Original, translation: Message) -> Question? {
   matches = try matching.find_matches(sources, translation.format.placeholders)
 
   var listed = List<Choice>()
-  for index, group in matches {
-    if group.is_certain() { continue }
-    if not has_distinct_values(group) { return none }
-    for position in group.positions { listed.push(Choice { position, group: index }) }
+  for index, matched in matches {
+    if matched.is_certain() { continue }
+    if not has_distinct_values(matched) { return none }
+    for position in matched.positions { listed.push(Choice { position, match_index: index }) }
   }
 
   if listed.is_empty() { return none }
@@ -59,7 +59,7 @@ pub fn Question.written(self, translation: Message) -> List<Text> {
 fn Question.lowest_numbers(self, translation: Message) -> List<Int>? {
   var numbers = List<Int>(), taken = Set<Int>()
   for choice in @listed {
-    offered = @matches[choice.group].candidates.map(binding => Int(binding.value))
+    offered = @matches[choice.match_index].candidates.map(binding => Int(binding.value))
     number = try offered.filter(argument => not taken.has(argument)).min()
     hers = translation.format.placeholders[choice.position].value
     if hers.is_numbered and hers.argument != number { return none }
@@ -86,9 +86,9 @@ fn Question.settled_by(self, numbers: [Int]) -> List<Match>? {
 
   if numbers.size != @listed.size { return none }
 
-  var settled = @matches.filter(group => group.is_certain())
+  var settled = @matches.filter(matched => matched.is_certain())
   for index, choice in @listed {
-    candidates = @matches[choice.group].candidates
+    candidates = @matches[choice.match_index].candidates
     chosen = try candidates.first_where(binding => binding.value == numbers[index])
     settled.push(Match { positions: [choice.position], candidates: [chosen] })
   }

@@ -24,14 +24,14 @@ static CType type_of(int code) {
   }
 }
 
-static Answer glibc_parse_printf_format(Text format, uint16_t room) {
+static Signature glibc_parse_printf_format(Text format, uint16_t room) {
   int *codes = malloc((room + 1) * sizeof *codes);  // One spare, since malloc(0) may return NULL.
   if (!codes) abort();
   for (size_t i = 0; i < room; i++) codes[i] = UNUSED;
 
-  Answer answer = {.count = parse_printf_format(format.data, room, codes)};
-  for (size_t i = 0; i < room && i < answer.count; i++) stet_push(&answer.types, type_of(codes[i]));
+  Signature signature = {.count = parse_printf_format(format.data, room, codes)};
+  for (size_t i = 0; i < room && i < signature.count; i++) stet_push(&signature.types, type_of(codes[i]));
 
   free(codes);
-  return answer;
+  return signature;
 }

@@ -16,11 +16,11 @@ pub table CType | description: Str {
   other         | "an unknown type"
 }
 
-// The count is whatever the format says, and a short one such as %2000000000$d can say billions.
-// So `types` has only as many of the first arguments as the caller made room for.
-pub data Answer { count: u64, types: List<CType> }
+// The arguments that a format takes. The count is whatever the format says, and a short one such as
+// %2000000000$d can say billions. So `types` has only as many as the caller made room for.
+pub data Signature { count: u64, types: List<CType> }
 
 pub port Glibc {
-  parse_printf_format(format: Str, room: u16) readonly -> Answer
+  parse_printf_format(format: Str, room: u16) readonly -> Signature
     require not format.has(0)
 }

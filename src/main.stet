@@ -1,6 +1,7 @@
 // placeholders [--quiet] [--fix] [--ask] FILE...
 //
-// Checks the translations in gettext PO files, and prints a report on each file.
+// Checks the translations in gettext PO files, and prints a report on each file. With --fix or
+// --ask, it first writes numbers into the files' placeholders, and saves the files that it changed.
 import cli
 import file_changes { Snapshot }
 import io

@@ -394,18 +394,18 @@ fn unused_sources(original: [Placeholder], uses: [Use]) -> List<Placeholder> {
 fn match_by_number(original: [Placeholder], translation: [Placeholder]) -> (List<Match>, Group) {
   claim every position, found in translation {
     if is_chosen(original, translation, found) {
-      any group in result.0 { group.positions.has(position) }
+      any matched in result.0 { matched.positions.has(position) }
     } else {
       any slot in result.1.slots { slot.position == position }
     }
   }
 
-  claim every group in result.0 {
-    group.positions.size == 1
-      and group.positions[0] < translation.size
-      and is_chosen(original, translation, translation[group.positions[0]])
-      and group.candidates.size == 1
-      and names_only(original, translation[group.positions[0]], group.candidates[0])
+  claim every matched in result.0 {
+    matched.positions.size == 1
+      and matched.positions[0] < translation.size
+      and is_chosen(original, translation, translation[matched.positions[0]])
+      and matched.candidates.size == 1
+      and names_only(original, translation[matched.positions[0]], matched.candidates[0])
   }
 
   claim result.1.is_left_over(original, translation)
@@ -443,29 +443,29 @@ pub fn find_matches(original: [Placeholder], translation: [Placeholder]) -> List
   claim if has_room(original, translation) { result is not none }
 
   // Every placeholder has a match.
-  claim if result is some(groups) {
+  claim if result is some(matches) {
     every position in 0..translation.size {
-      any group in groups { group.positions.has(position) }
+      any matched in matches { matched.positions.has(position) }
     }
   }
 
-  claim if result is some(groups) {
-    every group in groups { group.is_fair(original, translation) }
+  claim if result is some(matches) {
+    every matched in matches { matched.is_fair(original, translation) }
   }
 
   // So it never makes a choice that's hers.
-  claim if result is some(groups) and has_open_choice(original, translation) {
-    any group in groups { group.candidates.size > 1 }
+  claim if result is some(matches) and has_open_choice(original, translation) {
+    any matched in matches { matched.candidates.size > 1 }
   }
 
   (chosen, rest) = match_by_number(original, translation)
-  prove every group in chosen { group.is_fair(original, translation) }
+  prove every matched in chosen { matched.is_fair(original, translation) }
   proof room_is_enough(original, translation, rest)
 
   parts = try rest.divide()
   others = parts.map(group => group.to_match())
-  prove every index, group in others { group.is_fair(original, translation) } by {
-    fair_part(original, translation, rest, parts[index], group)
+  prove every index, matched in others { matched.is_fair(original, translation) } by {
+    fair_part(original, translation, rest, parts[index], matched)
   }
 
   prove every index, part in parts {
@@ -473,11 +473,11 @@ pub fn find_matches(original: [Placeholder], translation: [Placeholder]) -> List
   }
 
   prove every slot in rest.slots {
-    any group in others { group.positions.has(slot.position) }
+    any matched in others { matched.positions.has(slot.position) }
   }
 
   matches = chosen + others
-  prove every group in matches { group.is_fair(original, translation) }
+  prove every matched in matches { matched.is_fair(original, translation) }
 
   proof stays_open(original, translation, matches)
   matches

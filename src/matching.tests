@@ -2,9 +2,9 @@
 fn candidates(original: Str, translation: Str) -> List<List<Int>>? {
   translated = formats.parse(translation).placeholders
   var found = List.filled(translated.size, List<Int>())
-  for group in try find_matches(formats.parse(original).placeholders, translated) {
-    for position in group.positions {
-      found[position] = group.candidates.map(binding => Int(binding.value))
+  for matched in try find_matches(formats.parse(original).placeholders, translated) {
+    for position in matched.positions {
+      found[position] = matched.candidates.map(binding => Int(binding.value))
     }
   }
 

@@ -1,6 +1,6 @@
 // A message whose arguments the C library and the checker's own scan agree on.
 import ./formats { Conversion, Format, Malformed, Read }
-import ./glibc { Answer, CType, Glibc }
+import ./glibc { Signature, CType, Glibc }
 import ./kinds { Kind }
 
 // glibc's NL_ARGMAX, which is the highest argument number that printf promises to handle.
@@ -74,32 +74,38 @@ fn expected_types(format: Format, count: Size) -> List<CType> {
 }
 
 // Whether the C library's answer is within bounds, and is just what the scan expects.
-spec fn agrees(format: Format, answer: Answer) -> Bool {
-  answer.count <= 4096
-    and (every read in format.all_reads() { read.argument <= answer.count })
-    and (answer.count == 0 or any read in format.all_reads() { read.argument == answer.count })
-    and answer.types == expected_types(format, Size(answer.count))
+spec fn agrees(format: Format, signature: Signature) -> Bool {
+  signature.count <= 4096
+    and (every read in format.all_reads() { read.argument <= signature.count })
+    and (signature.count == 0
+      or any read in format.all_reads() { read.argument == signature.count })
+    and signature.types == expected_types(format, Size(signature.count))
 }
 
-fn confirm(text: Str, take format: Format, answer: Answer) -> Message {
+fn confirm(text: Str, take format: Format, signature: Signature) -> Message {
   proved require formats.parse(text) returns scanned and scanned == format
   proved require formats.takes_in_turn(format.placeholders)
   proved require every placeholder in format.placeholders { formats.has_string_letter(placeholder) }
-  claim succeeds == agrees(old format, answer)
+  claim succeeds == agrees(old format, signature)
   claim if succeeds { result.text == text }
-  claim if succeeds { result.count == answer.count and result.format == old format }
-  claim if succeeds { answer.types == expected_types(result.format, result.count) }
+  claim if succeeds {
+    result.count == signature.count and result.format == old format
+  }
 
-  if answer.count > max_arguments { fail Unreadable.too_many_arguments(answer.count) }
-  count = Size(answer.count)
+  claim if succeeds {
+    signature.types == expected_types(result.format, result.count)
+  }
+
+  if signature.count > max_arguments { fail Unreadable.too_many_arguments(signature.count) }
+  count = Size(signature.count)
 
   reads = format.reads()
   scanned = reads.map(read => Int(read.argument)).max() else 0
   if count != scanned { fail Unreadable.counts_differ(count, scanned) }
-  if answer.types.size != count { fail Unreadable.counts_differ(answer.types.size, scanned) }
+  if signature.types.size != count { fail Unreadable.counts_differ(signature.types.size, scanned) }
 
   for index, expected in expected_types(format, count) {
-    reported = answer.types[index]
+    reported = signature.types[index]
     if reported != expected { fail Unreadable.types_differ(index + 1, reported, expected) }
   }
 
@@ -111,8 +117,9 @@ fn confirm(text: Str, take format: Format, answer: Answer) -> Message {
 fn confirm_hidden_uses(message: Message) {
   claim if fails {
     any placeholder in message.format.placeholders {
-      any Glibc.parse_printf_format(_, _) returned answer {
-        answer.types.first() != reported_as(placeholder.value.kind, placeholder.conversion.letter)
+      any Glibc.parse_printf_format(_, _) returned signature {
+        signature.types.first()
+          != reported_as(placeholder.value.kind, placeholder.conversion.letter)
       }
     }
   }
@@ -149,7 +156,7 @@ fn expand_macros(text: Str, format: Format) -> Text {
 pub fn Message.parse(text: Str) -> Message {
   // The C library was asked about this text, and answered just as the scan expects.
   claim if succeeds {
-    Glibc.parse_printf_format(format: expand_macros(text, result.format)) returned Answer {
+    Glibc.parse_printf_format(format: expand_macros(text, result.format)) returned Signature {
       count: u64(result.count),
       types: expected_types(result.format, result.count),
     }
@@ -162,8 +169,8 @@ pub fn Message.parse(text: Str) -> Message {
   // A text that the scan accepts is refused only if the C library doesn't agree.
   claim if fails and not text.has(0) and formats.parse(text) returns format {
     confirm_hidden_uses failed _
-      or any Glibc.parse_printf_format(asked, _) returned answer {
-        asked == expand_macros(text, format) and not agrees(format, answer)
+      or any Glibc.parse_printf_format(asked, _) returned signature {
+        asked == expand_macros(text, format) and not agrees(format, signature)
       }
   }
 
@@ -171,8 +178,8 @@ pub fn Message.parse(text: Str) -> Message {
   if text.has(0) { fail Unreadable.zero_byte }
 
   format = formats.parse(text) catch malformed { fail Unreadable.malformed(malformed) }
-  answer = Glibc.parse_printf_format(expand_macros(text, format), max_arguments)
-  message = confirm(text, format, answer)
+  signature = Glibc.parse_printf_format(expand_macros(text, format), max_arguments)
+  message = confirm(text, format, signature)
   confirm_hidden_uses(message)
   message
 }

@@ -60,20 +60,20 @@ test "a zero byte can't hide a placeholder from C" {
 
 // `answer_next` stands in for the C library.
 test "a wrong answer from C is refused" {
-  Glibc.parse_printf_format.answer_next(Answer { count: u64.max_value(), types: [] })
+  Glibc.parse_printf_format.answer_next(Signature { count: u64.max_value(), types: [] })
   expect Message.parse("%d") fails :too_many_arguments(_)
 
-  Glibc.parse_printf_format.answer_next(Answer { count: 2, types: [:int, :int] })
+  Glibc.parse_printf_format.answer_next(Signature { count: 2, types: [:int, :int] })
   expect Message.parse("%d") fails :counts_differ(2, 1)
 
-  Glibc.parse_printf_format.answer_next(Answer { count: 0, types: [] })
+  Glibc.parse_printf_format.answer_next(Signature { count: 0, types: [] })
   expect Message.parse("%d") fails :counts_differ(0, 1)
 
-  Glibc.parse_printf_format.answer_next(Answer { count: 1, types: [] })
+  Glibc.parse_printf_format.answer_next(Signature { count: 1, types: [] })
   expect Message.parse("%d") fails :counts_differ(0, 1)
 
   // glibc 2.36 gives this answer, and its printf then cuts %1$Ld down to an int.
-  Glibc.parse_printf_format.answer_next(Answer { count: 1, types: [:int] })
+  Glibc.parse_printf_format.answer_next(Signature { count: 1, types: [:int] })
   expect Message.parse("%Ld") fails :types_differ(1, :int, :long)
 }
 

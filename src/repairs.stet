@@ -8,13 +8,13 @@ import ./wording
 
 // Numbers each placeholder as its match says. Returns none if that would take a guess.
 pub fn propose(translation: Message, matches: [Match]) -> Text? {
-  claim (result is not none) == every group in matches { group.candidates.size == 1 }
+  claim (result is not none) == every matched in matches { matched.candidates.size == 1 }
 
-  if not matches.all(group => group.is_certain()) { return none }
+  if not matches.all(matched => matched.is_certain()) { return none }
 
   var bindings = Map<Size, Binding>()
-  for group in matches {
-    for position in group.positions { bindings[position] = group.candidates[0] }
+  for matched in matches {
+    for position in matched.positions { bindings[position] = matched.candidates[0] }
   }
 
   translation.format.spelling(position => bindings.get(position) else panic("each has a match"))

@@ -53,7 +53,7 @@ test "there's no repair where numbers can't help" {
 test "there's no repair that the C library doesn't agree with" {
   original = original_of("%d %s")
   translation = Message.parse("%s %d")
-  glibc.Glibc.parse_printf_format.answer_next(glibc.Answer { count: 2, types: [:string, :int] })
+  glibc.Glibc.parse_printf_format.answer_next(glibc.Signature { count: 2, types: [:string, :int] })
   expect suggest(original, translation) is none
 }
 

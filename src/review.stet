@@ -16,10 +16,10 @@ pub data Review { fault: Fault?, warnings: List<Warning> = [] }
 pub fn Review.has_ambiguity(self) -> Bool { @warnings.any(warning => warning is :ambiguous(_, _)) }
 
 // Whether each of the match's placeholders gets the arguments of one of its candidates.
-spec fn gets_candidates(translation: Message, group: Match) -> Bool {
-  every position in group.positions {
+spec fn gets_candidates(translation: Message, matched: Match) -> Bool {
+  every position in matched.positions {
     if translation.format.placeholders.get(position) is some(found) {
-      group.candidates.has(found.binding())
+      matched.candidates.has(found.binding())
     }
   }
 }
@@ -27,12 +27,12 @@ spec fn gets_candidates(translation: Message, group: Match) -> Bool {
 // Finds a placeholder that has the right type but gets another one's value, as in "%x %u" for
 // "%u %x".
 fn swap_fault(translation: Message, matches: [Match]) -> Fault? {
-  claim (result is none) == every group in matches { gets_candidates(translation, group) }
+  claim (result is none) == every matched in matches { gets_candidates(translation, matched) }
   claim result is none | some(:swapped(_, _))
 
-  for group in matches {
-    candidates = Set.of(group.candidates)
-    for position in group.positions {
+  for matched in matches {
+    candidates = Set.of(matched.candidates)
+    for position in matched.positions {
       placeholder = translation.format.placeholders[position]
       if not candidates.has(placeholder.binding()) {
         return :swapped(placeholder.written, placeholder.value.argument)
@@ -43,10 +43,10 @@ fn swap_fault(translation: Message, matches: [Match]) -> Fault? {
   none
 }
 
-fn ambiguity(translation: Message, group: Match) -> Warning {
+fn ambiguity(translation: Message, matched: Match) -> Warning {
   :ambiguous(
-    group.positions.map(position => translation.format.placeholders[position].written),
-    Set.of(group.candidates.map(binding => Int(binding.value))).keys(),
+    matched.positions.map(position => translation.format.placeholders[position].written),
+    Set.of(matched.candidates.map(binding => Int(binding.value))).keys(),
   )
 }
 
@@ -93,14 +93,14 @@ fn matches_for(original: Original, translation: Message) -> List<Match> {
   spec sources = original.message.format.placeholders
   spec placeholders = translation.format.placeholders
   claim if compare.is_safe(original, translation) {
-    every group in result {
-      gets_candidates(translation, group)
+    every matched in result {
+      gets_candidates(translation, matched)
         or any found in placeholders { not matching.may_be_in_place(sources, placeholders, found) }
     }
   }
 
   claim if matching.has_open_choice(sources, placeholders) {
-    result.any(group => not group.is_certain())
+    result.any(matched => not matched.is_certain())
       or (not compare.is_safe(original, translation)
         and matching.find_matches(sources, placeholders) is none)
   }
@@ -138,7 +138,7 @@ pub fn review(original: Original, translation: Message) -> Review {
   // Otherwise she's told of an ambiguity exactly when some placeholder has several candidates.
   claim is_misplaced
     or result.has_ambiguity()
-      == matches_for(original, translation).any(group => not group.is_certain())
+      == matches_for(original, translation).any(matched => not matched.is_certain())
 
   // If nothing shows which placeholder is which, she's told. The only other exception is a
   // translation that fails anyway, and has more placeholders of some shape than the original.
@@ -153,8 +153,8 @@ pub fn review(original: Original, translation: Message) -> Review {
   matches = matches_for(original, translation)
   fault = mismatch else swap_fault(translation, matches)
 
-  unsettled = matches.filter(group => not group.is_certain())
-  var warnings = unsettled.map(group => ambiguity(translation, group))
+  unsettled = matches.filter(matched => not matched.is_certain())
+  var warnings = unsettled.map(matched => ambiguity(translation, matched))
   if fault is none { warnings.append(cautions(original, translation)) }
 
   Review { fault, warnings }

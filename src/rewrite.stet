@@ -26,11 +26,13 @@ fn written_after(sign: Str, number: Str) -> Text {
 // Returns the edits that put `number` right after `sign`, in place of the old number's bytes.
 fn replace_number(file: Str, sign: Span, previous: [Span], number: Str) -> List<Edit> {
   // If the old number begins in the same place, its $ can stay as it's written.
-  shared_bytes = Int(previous.first()?.start == sign.end)
-  text = written_after(file[sign.start..sign.end], number[..number.size - shared_bytes])
+  keeps_dollar = previous.first()?.start == sign.end
+  added = if keeps_dollar { number.trim_suffix("$") } else { number }
+  removed = if keeps_dollar { previous[..previous.size - 1] } else { previous }
 
+  text = written_after(file[sign.start..sign.end], added)
   var edits: List<Edit> = [Edit { place: Span { start: sign.end, end: sign.end }, text }]
-  for place in previous[..previous.size - shared_bytes] { edits.push(Edit { place, text: "" }) }
+  for place in removed { edits.push(Edit { place, text: "" }) }
   edits
 }
 

@@ -61,11 +61,11 @@ proof fn fair_part(
   translation: [Placeholder],
   rest: Group,
   part: Group,
-  group: Match,
+  matched: Match,
 ) {
-  require rest.is_left_over(original, translation), part.is_part_of(rest), group.lists(part)
+  require rest.is_left_over(original, translation), part.is_part_of(rest), matched.lists(part)
 
-  claim group.is_fair(original, translation)
+  claim matched.is_fair(original, translation)
 }
 
 proof fn room_is_enough(original: [Placeholder], translation: [Placeholder], rest: Group) {
@@ -84,14 +84,14 @@ proof fn room_is_enough(original: [Placeholder], translation: [Placeholder], res
   }
 }
 
-proof fn stays_open(original: [Placeholder], translation: [Placeholder], groups: [Match]) {
-  require every group in groups { group.is_fair(original, translation) }
+proof fn stays_open(original: [Placeholder], translation: [Placeholder], matches: [Match]) {
+  require every matched in matches { matched.is_fair(original, translation) }
   require every position in 0..translation.size {
-    any group in groups { group.positions.has(position) }
+    any matched in matches { matched.positions.has(position) }
   }
 
   claim if has_open_choice(original, translation) {
-    any group in groups { group.candidates.size > 1 }
+    any matched in matches { matched.candidates.size > 1 }
   }
 }
 
