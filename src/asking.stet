@@ -2,12 +2,13 @@
 // refusal. Anywhere else, each question takes just one line.
 import io
 import system
-import ./catalog { Entry, quote }
+import ./catalog { Entry }
 import ./choices { Answer, Question, Refusal }
 import ./compare { Original }
 import ./explain
 import ./messages { Message }
 import ./review
+import ./strings { quote }
 import ./wording
 
 pub type Reply = answered(Answer) | skipped | ended

@@ -1,8 +1,12 @@
 // Reads a gettext PO file, which is how translators keep their messages.
 import scan { Scanner }
+import ./strings { Span }
 
 // One `msgstr` or `msgstr[N]`, as the file has it. `start` is the offset just after the keyword.
 pub data Form { keyword: Text, line: Int, start: Size, text: Text }
+
+// Returns where each byte of its text is written, in the file that it was read from.
+pub fn Form.spans(self, file: Str) -> List<Span> { strings.spans(file, @start) }
 
 pub data Entry {
   flags: List<Text>,     // from the `#,` comments, such as c-format
@@ -50,85 +54,8 @@ pub spec fn Entry.is_shared(self) -> Bool {
   @is_printf() and any flag in @flags { names_other_format(flag) }
 }
 
-// Each letter after a backslash stands for the byte at the same place in `escaped_bytes`.
-const escape_letters = "ntrabfv\\\""
-const escaped_bytes = "\n\t\r\x07\x08\x0c\x0b\\\""
-
 const word_characters = ascii_set("abcdefghijklmnopqrstuvwxyz_[]0123456789")
-const hex_digits = ascii_set("0123456789abcdefABCDEF")
 const flag_gaps = ascii_set(", \t\r\x0b\x0c")
-const string_stops = ascii_set("\"\\\n")
-
-fn read_octal(edit input: Scanner) -> Str {
-  start = input.offset()
-  for _ in 0..3 {
-    if input.peek() is some('0'..='7') { _ = input.next() }
-  }
-
-  input.text_since(start)
-}
-
-// Consumes what follows a backslash.
-fn read_escape(edit input: Scanner) -> u8 {
-  if input.peek_byte() is some(letter) and escape_letters.bytes.find(letter) is some(index) {
-    _ = input.next()
-    return escaped_bytes[index]
-  }
-
-  value = if input.eat("x") {
-    input.eat_while(hex_digits).parse_digits(16)
-  } else {
-    read_octal(edit input).parse_digits(8)
-  }
-
-  number = value else fail input.error("this isn't an escape that PO files have")
-  u8.of(number) else fail input.error("this escape doesn't fit in a byte")
-}
-
-// A range of offsets in the file.
-pub data Span { start: Size, end: Size }
-
-// Consumes quoted strings. `add` gets each escape and each run of plain bytes, with its place.
-fn read_pieces(edit input: Scanner, add: fn([u8], Span)) {
-  while input.eat_token("\"") {
-    loop {
-      start = input.offset()
-      plain = input.eat_until_one_of(string_stops)
-      end = input.offset()
-      add(plain, Span { start, end })
-
-      if input.eat("\"") { break }
-      if not input.eat("\\") { fail input.error("this string has no closing quote") }
-      byte = read_escape(edit input)
-      add([byte], Span { start: end, end: input.offset() })
-    }
-  }
-}
-
-// Consumes one or more quoted strings, and joins them.
-fn read_string(edit input: Scanner) -> Text {
-  start = input.offset()
-  if input.skip_to_token() != '"' { fail input.error_at(start, "expected a quoted string") }
-
-  var bytes = List<u8>()
-  read_pieces(edit input, (piece, _) => bytes.extend(piece))
-  bytes.into_text() else fail input.error_at(start, "this string's escapes aren't UTF-8")
-}
-
-// Returns where each byte of its text is written, in the file that it was read from.
-pub fn Form.spans(self, file: Str) -> List<Span> {
-  var input = scan.new(file[@start..]), spans = List<Span>()
-  read_pieces(edit input, (piece, place) => {
-    for index in 0..piece.size {
-      start = @start + place.start + index
-      spans.push(Span { start, end: if piece.size == 1 { @start + place.end } else { start + 1 } })
-    }
-  }) catch _ {
-    panic("this file has been read before")
-  }
-
-  spans
-}
 
 // Consumes what follows a #. As in gettext, a backslash at the end of a line joins the next to it.
 fn read_comment(edit input: Scanner) -> Text {
@@ -154,7 +81,7 @@ fn without_marks(comment: Str) -> Str {
 fn is_obsolete_msgid(comment: Str) -> Bool {
   var input = scan.new(comment.strip_prefix("~") else return false)
   _ = input.eat_keyword("msgctxt", word_characters)
-  read_pieces(edit input, (_, _) => {}) catch _ { return false }
+  strings.skip(edit input) catch _ { return false }
   input.eat_keyword("msgid", word_characters)
 }
 
@@ -185,7 +112,7 @@ fn expands_macros(flags: [List<Text>]) -> Bool {
 }
 
 fn read_field(edit input: Scanner, keyword: Str) -> Text? {
-  if input.eat_keyword(keyword, word_characters) { read_string(edit input) } else { none }
+  if input.eat_keyword(keyword, word_characters) { strings.read(edit input) } else { none }
 }
 
 fn read_form(edit input: Scanner, lines: scan.LineIndex, keyword: Str) -> Form? {
@@ -237,20 +164,4 @@ pub type Catalog { pub readonly text: Text, pub readonly entries: List<Entry> }
 pub fn Catalog.new(take text: Text) -> Catalog {
   entries = parse(text)
   Catalog { text, entries }
-}
-
-// Writes text as a PO string that's safe to show in a terminal, and reads back exactly.
-pub fn quote(text: Str) -> Text {
-  var quoted = "\""
-  for char in text.chars {
-    if u8.of(Int(char)) is some(byte) and escaped_bytes.bytes.find(byte) is some(index) {
-      quoted.add("\\{Char(escape_letters[index])}")
-    } else if char.is_unsafe_to_print() {
-      for byte in "{char}".bytes { quoted.add("\\{Int(byte).to_radix(8, 3)}") }
-    } else {
-      quoted.push_char(char)
-    }
-  }
-
-  quoted + "\""
 }

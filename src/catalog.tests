@@ -14,7 +14,7 @@ const sample = """
   "%d Dateien"
   """
 
-fn only_entry(text: Str) -> Entry {
+pub fn only_entry(text: Str) -> Entry {
   [entry] = parse(text) else panic("expected one entry")
   entry
 }
@@ -47,18 +47,6 @@ test "a catalog is read, with either line ending and a byte-order mark" {
 }
 
 expect parse("") == []
-
-test "an escape can't hide a placeholder" {
-  expect only_entry(`msgid "\045s \x25" "d \303\2441 \t\"\\" msgstr ""`).singular
-    == "%s %d ä1 \t\"\\"
-}
-
-test "each byte of a translation is found in the file" {
-  file = each("", "\u{feff}") + `msgid "ö" msgstr "" "a\045" "\x25s\n"` + "\r\n" + `"bc\45" # "d"`
-  spans = only_entry(file).forms[0].spans(file)
-  expect spans.map(span => Text(file[span.start..span.end]))
-    == ["a", `\045`, `\x25`, "s", `\n`, "b", "c", `\45`]
-}
 
 test "only a flag for something else excuses an entry" {
   pair = "\nmsgid \"a\"\nmsgstr \"b\""
@@ -184,13 +172,6 @@ test "a damaged catalog is refused with its line" {
   expect mistake_in(`msgid "\q"`) == "1: this isn't an escape that PO files have"
   expect mistake_in(`msgid "\777"`) == "1: this escape doesn't fit in a byte"
   expect mistake_in(`msgid "\377"`) == "1: this string's escapes aren't UTF-8"
-}
-
-expect quote("ä\n\"\x1b1\u{200f}") == `"ä\n\"\0331\342\200\217"`
-
-test "quoted text reads back exactly" (text: Text) {
-  expect only_entry("msgid {quote(text)} msgstr \"\"").singular == text
-  expect not quote(text).chars.any(char => char.is_unsafe_to_print())
 }
 
 test "damage anywhere is refused or read, and never panics" (position: u16, new_byte: u8?) {

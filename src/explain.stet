@@ -1,11 +1,11 @@
 // Puts each finding into a translator's words.
 import printf
-import ./catalog { quote }
 import ./choices { Refusal }
 import ./compare { Fault }
 import ./formats { Malformed }
 import ./messages { Unreadable, max_arguments }
 import ./review { Warning }
+import ./strings { quote }
 
 const percent_hint = "write %% for a percent sign"
 

@@ -1,7 +1,7 @@
 // Decides which of a catalog's translations get new numbers.
 import io
 import ./asking
-import ./catalog { Entry, Form, quote }
+import ./catalog { Entry, Form }
 import ./choices { Question }
 import ./compare { Original }
 import ./matching
@@ -11,6 +11,7 @@ import ./repairs
 import ./report
 import ./review
 import ./rewrite { Change }
+import ./strings { quote }
 import ./wording
 
 // Picks out one translation, in a way that a save doesn't change.

@@ -1,6 +1,6 @@
 // Checks every entry of a catalog, and writes up what was found.
 import printf
-import ./catalog { Entry, Form, quote }
+import ./catalog { Entry, Form }
 import ./compare { Fault, Original }
 import ./explain
 import ./formats
@@ -8,6 +8,7 @@ import ./macros
 import ./messages { Message }
 import ./repairs
 import ./review
+import ./strings { quote }
 
 pub type Report {
   file_name: Text,

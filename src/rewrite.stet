@@ -1,5 +1,6 @@
 // Writes new numbers into a catalog's text, and leaves every other byte as the translator wrote it.
-import ./catalog { Catalog, Entry, Span, Form }
+import ./catalog { Catalog, Entry, Form }
+import ./strings { Span }
 
 // A new text for one of the catalog's translations, which differs from it only in its numbers.
 pub data Change { form: Form, text: Text }
