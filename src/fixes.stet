@@ -162,7 +162,7 @@ pub fn find(file_name: Str, entries: [Entry], edit mode: Mode) -> List<Change> {
     every change in result {
       any new_text(_, entry, form, _) returned some(text) {
         entries.has(entry)
-          and not entry.is_shared()
+          and not entry.flags.is_shared()
           and report.forms_to_check(entry).has(form)
           and form == change.form
           and text == change.text
@@ -170,13 +170,13 @@ pub fn find(file_name: Str, entries: [Entry], edit mode: Mode) -> List<Change> {
     }
   }
 
-  claim before asking.ask(_, entry, _, _, _) { not entry.is_shared() }
+  claim before asking.ask(_, entry, _, _, _) { not entry.flags.is_shared() }
   claim old mode is :ask(_) or (mode == old mode and io.read_stdin_line never called)
 
   var changes = List<Change>()
   for entry in entries {
-    if entry.is_header() or not entry.is_translated() or not entry.is_printf() { continue }
-    if entry.other_format() is not none { continue }  // Its other language may have no `N$`.
+    if entry.is_header() or not entry.is_translated() or not entry.flags.is_printf() { continue }
+    if entry.flags.other_format() is not none { continue }  // Its other language may have no `N$`.
 
     for form in entry.forms {
       if new_text(file_name, entry, form, edit mode) is some(text) {

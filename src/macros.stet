@@ -11,7 +11,7 @@ fn first_macro(format: Format) -> Text? {
 // The program asks for its msgid with the macros expanded, and so misses an entry that kept them.
 fn is_never_looked_up(entry: Entry) -> Bool {
   singular = formats.parse(entry.singular) catch _ { return false }
-  not entry.expands_macros and first_macro(singular) is not none
+  not entry.flags.expands_macros() and first_macro(singular) is not none
 }
 
 // Fails if printf could be handed a translation of this format with a macro still in it.
@@ -22,7 +22,7 @@ pub fn check(entry: Entry, format: Format) {
 
   macro = first_macro(format) else return
   if is_never_looked_up(entry) { return }
-  if not entry.expands_macros { fail Fault.macro_without_flag(macro) }
+  if not entry.flags.expands_macros() { fail Fault.macro_without_flag(macro) }
 
   // msgfmt expands nothing in a format that it can't parse, and 0.21 doesn't know %b.
   for found in format.placeholders {

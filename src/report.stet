@@ -26,7 +26,7 @@ pub type Report {
 pub spec fn forms_to_check(entry: Entry) -> [Form] {
   is_header = entry.singular == "" and entry.plural is none and entry.context is none
   is_untranslated = every form in entry.forms { form.text == "" }
-  if is_header or is_untranslated or not entry.is_printf() { [] } else { entry.forms }
+  if is_header or is_untranslated or not entry.flags.is_printf() { [] } else { entry.forms }
 }
 
 // Whether the form reads only arguments that its original takes, each as the original's type.
@@ -162,7 +162,8 @@ fn Report.check_messages(
   }
 
   var suggested = if outcome.fault is none { none } else { repairs.suggest(original, translation) }
-  if entry.other_format() is some(flag) and (suggested is not none or outcome.has_ambiguity()) {
+  if entry.flags.other_format() is some(flag)
+      and (suggested is not none or outcome.has_ambiguity()) {
     @add_heading(form, "warning", explain.describe_sharing(flag))
     suggested = none
   }
@@ -202,7 +203,7 @@ fn Report.check_form(edit self, entry: Entry, form: Form) {
   claim @failed > old @failed or is_intact(entry, form)
 
   // A shared entry is never offered a repair.
-  claim before Report.add_detail(_, label, _) { label != "repair" or not entry.is_shared() }
+  claim before Report.add_detail(_, label, _) { label != "repair" or not entry.flags.is_shared() }
 
   original = parse_original(entry) catch fault {
     @failed += 1
@@ -233,7 +234,7 @@ fn Report.check_entry(edit self, entry: Entry) {
 
   if not entry.is_translated() {
     @untranslated += 1
-  } else if not entry.is_printf() {
+  } else if not entry.flags.is_printf() {
     @not_printf += 1
   } else {
     spec failed_before = @failed

@@ -5,8 +5,14 @@ import scan { Scanner }
 const escape_letters = "ntrabfv\\\""
 const escaped_bytes = "\n\t\r\x07\x08\x0c\x0b\\\""
 
+const word_characters = ascii_set("abcdefghijklmnopqrstuvwxyz_[]0123456789")
 const hex_digits = ascii_set("0123456789abcdefABCDEF")
 const string_stops = ascii_set("\"\\\n")
+
+// Consumes a keyword that strings follow, such as `msgid`, if it comes next as a whole word.
+pub fn eat_keyword(edit input: Scanner, keyword: Str) -> Bool {
+  input.eat_keyword(keyword, word_characters)
+}
 
 fn read_octal(edit input: Scanner) -> Str {
   start = input.offset()
