@@ -7,9 +7,8 @@ import ./choices { Answer, Question, Refusal }
 import ./compare { Original }
 import ./explain
 import ./messages { Message }
-import ./review
+import ./repairs
 import ./strings { quote }
-import ./wording
 
 pub type Reply = answered(Answer) | skipped | ended
 
@@ -80,8 +79,7 @@ pub fn ask(
   }
 
   claim if succeeds and result is :answered(answer) {
-    review.review(original, answer.numbered).fault is none
-      and wording.differs_only_in_numbers(answer.numbered.text, translation.text)
+    repairs.is_valid_numbering(original, translation, answer.numbered)
   }
 
   io.write_stdout(question_text(place, entry, original, translation, question))

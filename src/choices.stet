@@ -4,7 +4,6 @@ import ./matching { Match }
 import ./messages { Message }
 import ./repairs
 import ./review
-import ./wording
 
 // A placeholder that she has to number, and which of the question's matches has it.
 pub data Choice { position: Size, match_index: Size }
@@ -125,11 +124,7 @@ pub spec fn Question.has_numbers(self, numbered: Message, numbers: [Int]) -> Boo
 
 // Returns the translation with these numbers, or fails with a Refusal.
 pub fn Question.fill(self, original: Original, translation: Message, numbers: [Int]) -> Message {
-  claim if succeeds { review.review(original, result).fault is none }
-  claim if succeeds {
-    wording.differs_only_in_numbers(result.text, translation.text)
-  }
-
+  claim if succeeds { repairs.is_valid_numbering(original, translation, result) }
   claim if succeeds { @has_numbers(result, numbers) }
 
   matches = @settled_by(numbers) else fail Refusal.not_offered
@@ -149,9 +144,8 @@ pub data Answer { numbers: List<Int>, numbered: Message }
 
 // Returns what her line makes of the translation, or fails with a Refusal.
 pub fn Question.answer(self, original: Original, translation: Message, line: [u8]) -> Answer {
-  claim if succeeds { review.review(original, result.numbered).fault is none }
   claim if succeeds {
-    wording.differs_only_in_numbers(result.numbered.text, translation.text)
+    repairs.is_valid_numbering(original, translation, result.numbered)
   }
 
   // Each listed placeholder has the number that she gave it.

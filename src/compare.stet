@@ -157,14 +157,14 @@ pub spec fn agree_on_types(first: Message, second: Message) -> Bool {
 }
 
 // Whether the message says what the program passes, with no gap or conflict.
-pub spec fn is_sound(message: Message) -> Bool {
+pub spec fn can_be_original(message: Message) -> Bool {
   not is_mixed(message)
     and agree_on_types(message, message)
     and every argument in 1..=message.count { reads_argument(message, argument) }
 }
 
 pub fn Original.new(take message: Message, is_plural: Bool = false) -> Original {
-  claim succeeds == is_sound(old message)
+  claim succeeds == can_be_original(old message)
   claim if succeeds {
     result.message == old message and result.is_plural == is_plural
   }
@@ -188,7 +188,7 @@ pub fn Original.new(take message: Message, is_plural: Bool = false) -> Original 
 // Every form is printed with the same arguments, and the plural shows them all. If the singular
 // takes one for another type, there's no telling which the program passes.
 pub fn Original.of_plural(singular: Message, take plural: Message) -> Original {
-  claim succeeds == (is_sound(old plural) and agree_on_types(singular, old plural))
+  claim succeeds == (can_be_original(old plural) and agree_on_types(singular, old plural))
   claim if succeeds { result.message == old plural and result.is_plural }
 
   original = Original.new(plural, is_plural: true)

@@ -12,7 +12,6 @@ import ./report
 import ./review
 import ./rewrite { Change }
 import ./strings { quote }
-import ./wording
 
 // Picks out one translation, in a way that a save doesn't change.
 pub data Spot { real_path: Text, line: Int, context: Text?, singular: Text, keyword: Text }
@@ -38,12 +37,6 @@ fn Session.spot(self, entry: Entry, form: Form) -> Spot {
 // What the run does before it reports.
 pub type Mode = check | fix | ask(Session)
 
-// Whether `numbered` passes the check, and is her translation but for its numbers.
-spec fn is_sound(original: Original, translation: Message, numbered: Message) -> Bool {
-  review.review(original, numbered).fault is none
-    and wording.differs_only_in_numbers(numbered.text, translation.text)
-}
-
 // Returns the translation as she numbers it, now or earlier, or none if the choice stays open.
 fn Session.settle(
   edit self,
@@ -54,7 +47,9 @@ fn Session.settle(
   translation: Message,
   question: Question,
 ) -> Message? {
-  claim if succeeds and result is some(numbered) { is_sound(original, translation, numbered) }
+  claim if succeeds and result is some(numbered) {
+    repairs.is_valid_numbering(original, translation, numbered)
+  }
 
   // The text is her answer to this question, or else one that she gave before on this topic.
   spec topic = memory.topic(original, translation, question)
@@ -108,7 +103,9 @@ fn renumber(
   translation: Message,
   edit mode: Mode,
 ) -> Message? {
-  claim if succeeds and result is some(numbered) { is_sound(original, translation, numbered) }
+  claim if succeeds and result is some(numbered) {
+    repairs.is_valid_numbering(original, translation, numbered)
+  }
 
   // If nothing shows which placeholder is which, it can only be numbered by her answer.
   spec sources = original.message.format.placeholders

@@ -2,8 +2,7 @@
 import ./choices { Answer, Question }
 import ./compare { Original }
 import ./messages { Message }
-import ./review
-import ./wording
+import ./repairs
 
 // What a repeat has in common with the question that she answered. Another wording may have another
 // word order, so her answer shows nothing about it.
@@ -35,10 +34,7 @@ pub fn Memory.recall(
   translation: Message,
   question: Question,
 ) -> Message? {
-  claim if result is some(numbered) {
-    review.review(original, numbered).fault is none
-      and wording.differs_only_in_numbers(numbered.text, translation.text)
-  }
+  claim if result is some(numbered) { repairs.is_valid_numbering(original, translation, numbered) }
 
   // It has the numbers of her answer, and is the very text that they made then.
   claim if result is some(numbered) {

@@ -6,6 +6,16 @@ import ./messages { Message }
 import ./review
 import ./wording
 
+// Whether `numbered` passes the check, and is her translation but for its numbers.
+pub spec fn is_valid_numbering(
+  original: Original,
+  translation: Message,
+  numbered: Message,
+) -> Bool {
+  review.review(original, numbered).fault is none
+    and wording.differs_only_in_numbers(numbered.text, translation.text)
+}
+
 // Numbers each placeholder as its match says. Returns none if that would take a guess.
 pub fn propose(translation: Message, matches: [Match]) -> Text? {
   claim (result is not none) == every matched in matches { matched.candidates.size == 1 }
@@ -36,21 +46,19 @@ pub fn read_proposal(translation: Message, text: Str) -> Message {
 
 // Returns the translation with numbers that mend it, or none if numbers alone can't.
 pub fn suggest(original: Original, translation: Message) -> Message? {
-  // A repair differs from her translation only in its numbers, both as text and as it's scanned.
-  claim if result is some(repair) {
-    wording.differs_only_in_numbers(repair.text, translation.text)
-  }
+  claim if result is some(repair) { is_valid_numbering(original, translation, repair) }
 
-  claim if result is some(repair) {
-    wording.apart_from_digits(repair.text) == wording.apart_from_digits(translation.text)
-  }
-
+  // It differs only in its numbers as it's scanned, too.
   claim if result is some(repair) {
     repair.format.without_numbers() == translation.format.without_numbers()
   }
 
-  // It passes the same check, and so reads every argument as the type that's passed.
-  claim if result is some(repair) { review.review(original, repair).fault is none }
+  // The harms, apart from those rules: a repair changes nothing but digits and $, and it reads
+  // every argument as the type that's passed.
+  claim if result is some(repair) {
+    wording.apart_from_digits(repair.text) == wording.apart_from_digits(translation.text)
+  }
+
   claim if result is some(repair) {
     every read in repair.reads { compare.is_passed(original, read) }
   }
