@@ -8,10 +8,9 @@ import ./matching
 import ./memory { Memory }
 import ./messages { Message }
 import ./repairs
-import ./report
-import ./review
 import ./rewrite { Change }
 import ./strings { quote }
+import ./verdicts { Comparison, Standing }
 
 // Picks out one translation, in a way that a save doesn't change.
 pub data Spot { real_path: Text, line: Int, context: Text?, singular: Text, keyword: Text }
@@ -99,10 +98,11 @@ fn renumber(
   file_name: Str,
   entry: Entry,
   form: Form,
-  original: Original,
-  translation: Message,
+  take comparison: Comparison,
   edit mode: Mode,
 ) -> Message? {
+  spec original = (old comparison).original
+  spec translation = (old comparison).translation
   claim if succeeds and result is some(numbered) {
     repairs.is_valid_numbering(original, translation, numbered)
   }
@@ -119,35 +119,41 @@ fn renumber(
 
   // Without --ask, a new text can only be the repair.
   claim if succeeds and result is some(numbered) and old mode is not :ask(_) {
-    any repairs.suggest(against, about) returned some(repair) {
-      against == original and about == translation and repair == numbered
+    (old comparison).remedy == :repair(numbered)
+  }
+
+  match comparison.remedy {
+    :nothing | :withheld(_) => none
+    :repair(repair) => repair
+    :her_choice => {
+      :ask(session) = edit mode else return none
+      question = try choices.question(comparison.original, comparison.translation)
+      session.settle(file_name, entry, form, comparison.original, comparison.translation, question)
     }
   }
-
-  outcome = review.review(original, translation)
-  if not outcome.has_ambiguity() {
-    return if outcome.fault is none { none } else { repairs.suggest(original, translation) }
-  }
-
-  :ask(session) = edit mode else return none
-  question = try choices.question(original, translation)
-  session.settle(file_name, entry, form, original, translation, question)
 }
 
-fn new_text(file_name: Str, entry: Entry, form: Form, edit mode: Mode) -> Text? {
+fn new_text(
+  file_name: Str,
+  entry: Entry,
+  standing: Standing,
+  form: Form,
+  edit mode: Mode,
+) -> Text? {
   // It's this form that was numbered, against this entry's original.
   claim if succeeds and result is some(text) {
-    any renumber(_, _, _, source, message, _) returned some(made) {
+    any renumber(_, _, _, compared, _) returned some(made) {
       made.text == text
-        and message.text == form.text
-        and any report.parse_original(asked) returned read { asked == entry and read == source }
+        and compared.translation.text == form.text
+        and any verdicts.parse_original(asked) returned read {
+          asked == entry and read == compared.original
+        }
     }
   }
 
-  // Numbers can't mend these faults, and the report will show them.
-  original = report.parse_original(entry) catch _ { return none }
-  translation = report.parse_form(entry, form) catch _ { return none }
-  numbered = try renumber(file_name, entry, form, original, translation, edit mode)
+  // Numbers can't mend the other verdicts, and the report will show them.
+  :compared(comparison) = verdicts.judge(entry, standing, form) else return none
+  numbered = try renumber(file_name, entry, form, comparison, edit mode)
   numbered.text
 }
 
@@ -157,10 +163,10 @@ pub fn find(file_name: Str, entries: [Entry], edit mode: Mode) -> List<Change> {
   // for that form.
   claim if succeeds {
     every change in result {
-      any new_text(_, entry, form, _) returned some(text) {
+      any new_text(_, entry, _, form, _) returned some(text) {
         entries.has(entry)
           and not entry.flags.is_shared()
-          and report.forms_to_check(entry).has(form)
+          and verdicts.forms_to_check(entry).has(form)
           and form == change.form
           and text == change.text
       }
@@ -172,11 +178,11 @@ pub fn find(file_name: Str, entries: [Entry], edit mode: Mode) -> List<Change> {
 
   var changes = List<Change>()
   for entry in entries {
-    if entry.is_header() or not entry.is_translated() or not entry.flags.is_printf() { continue }
-    if entry.flags.other_format() is not none { continue }  // Its other language may have no `N$`.
+    standing = Standing.of(entry)
+    if standing is not :printf_only { continue }
 
     for form in entry.forms {
-      if new_text(file_name, entry, form, edit mode) is some(text) {
+      if new_text(file_name, entry, standing, form, edit mode) is some(text) {
         changes.push(Change { form, text })
       }
     }

@@ -12,6 +12,7 @@ import ./catalog { Catalog, Entry }
 import ./fixes { Mode }
 import ./report { Report }
 import ./rewrite
+import ./verdicts
 
 // Checks the translations in PO files for placeholders that would crash or garble a program.
 data Options {
@@ -155,7 +156,9 @@ fn final_entries(file: cli.File, edit mode: Mode) -> List<Entry> {
 
 // Whether the file was read, and none of its translations has a wrong type or has lost its text.
 spec fn is_cleared(file: cli.File) -> Bool {
-  any final_entries(asked, _) returned entries { asked == file and report.all_are_intact(entries) }
+  any final_entries(asked, _) returned entries {
+    asked == file and verdicts.all_are_intact(entries)
+  }
 }
 
 fn check_file(file: cli.File, is_quiet: Bool, edit mode: Mode) -> u8 {

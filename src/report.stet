@@ -1,14 +1,13 @@
-// Checks every entry of a catalog, and writes up what was found.
+// Counts the verdicts on a catalog's translations, and writes up what was found.
 import printf
 import ./catalog { Entry, Form }
-import ./compare { Fault, Original }
+import ./compare
 import ./explain
-import ./formats
-import ./macros
-import ./messages { Message }
-import ./repairs
 import ./review
 import ./strings { quote }
+import ./verdicts {
+  Comparison, Standing, all_are_intact, forms_to_check, found_no_fault, is_intact,
+}
 
 pub type Report {
   file_name: Text,
@@ -21,94 +20,12 @@ pub type Report {
   not_printf: Int = 0,
 }
 
-// The header, an untranslated entry and another language's format are all that's excused. The
-// header is the one entry that has no original text at all.
-pub spec fn forms_to_check(entry: Entry) -> [Form] {
-  is_header = entry.singular == "" and entry.plural is none and entry.context is none
-  is_untranslated = every form in entry.forms { form.text == "" }
-  if is_header or is_untranslated or not entry.flags.is_printf() { [] } else { entry.forms }
-}
-
-// Whether the form reads only arguments that its original takes, each as the original's type.
-// It starts from the entry's own texts, so it also holds the code to comparing the right ones.
-spec fn has_right_types(entry: Entry, form: Form) -> Bool {
-  formats.parse(entry.plural else entry.singular) returns original
-    and formats.parse(form.text) returns translation
-    and every read in translation.all_reads() {
-      (any source in original.all_reads() { source.argument == read.argument })
-        and every source in original.all_reads() {
-          source.argument != read.argument or source.kind == read.kind
-        }
-    }
-}
-
-// Whether the form reads every argument of its original, but for one that a plural may leave out.
-spec fn keeps_arguments(entry: Entry, form: Form) -> Bool {
-  formats.parse(entry.plural else entry.singular) returns original
-    and formats.parse(form.text) returns translation
-    and every source in original.all_reads() {
-      (any read in translation.all_reads() { read.argument == source.argument })
-        or (entry.plural is not none and compare.may_leave_out(original, source.argument))
-    }
-}
-
-// Whether the form has some text, and has neither garbled an argument nor lost one.
-spec fn is_intact(entry: Entry, form: Form) -> Bool {
-  form.text != "" and has_right_types(entry, form) and keeps_arguments(entry, form)
-}
-
 spec fn count_broken(entry: Entry) -> Int {
   forms_to_check(entry).count(form => not is_intact(entry, form))
 }
 
-pub spec fn all_are_intact(entries: [Entry]) -> Bool {
-  every entry in entries {
-    every form in forms_to_check(entry) { is_intact(entry, form) }
-  }
-}
-
-// Whether no message was refused, and no review found a fault.
-spec fn found_no_fault() -> Bool {
-  parse_original never failed
-    and check_filled never failed
-    and compare.parse_message never failed
-    and macros.check never failed
-    and every review.review(_, _) returned outcome { outcome.fault is none }
-}
-
 fn original_text(entry: Entry) -> Str {
   if entry.plural is some(plural) { plural } else { entry.singular }
-}
-
-pub fn parse_original(entry: Entry) -> Original {
-  claim fails
-    == (compare.parse_message failed _ or Original.new failed _ or Original.of_plural failed _)
-  claim if succeeds {
-    result.is_plural == (entry.plural is not none)
-      and formats.parse(entry.plural else entry.singular) returns format
-      and format == result.message.format
-  }
-
-  singular = compare.parse_message(entry.singular)
-  plural = entry.plural else return Original.new(singular)
-  Original.of_plural(singular, compare.parse_message(plural))
-}
-
-// An entry is only checked if it has a filled form, so an empty one is a gap in a plural. The
-// program would print no text for it, or if it's the first, msgfmt would drop the whole entry.
-fn check_filled(form: Form) {
-  claim fails == (form.text == "")
-
-  if form.text.is_empty() { fail Fault.empty_form }
-}
-
-pub fn parse_form(entry: Entry, form: Form) -> Message {
-  claim if succeeds { result.text == form.text }
-
-  check_filled(form)
-  translation = compare.parse_message(form.text)
-  macros.check(entry, translation.format)
-  translation
 }
 
 fn Report.add_heading(edit self, form: Form, severity: Str, text: Str) {
@@ -125,31 +42,23 @@ fn Report.add_pair(edit self, entry: Entry, form: Form) {
   @add_detail("translation", quote(form.text))
 }
 
-fn Report.add_fault(edit self, form: Form, fault: Fault) {
+fn Report.add_failure(edit self, form: Form, error: Str) {
   @failed += 1
-  @add_heading(form, "error", explain.describe_fault(fault))
+  @add_heading(form, "error", error)
 }
 
-fn Report.check_messages(
-  edit self,
-  entry: Entry,
-  form: Form,
-  original: Original,
-  translation: Message,
-) {
-  spec passes = review.review(original, translation).fault is none
+fn Report.add_comparison(edit self, entry: Entry, form: Form, comparison: Comparison) {
+  spec passes = comparison.outcome.fault is none
   claim @passed == old @passed + Int(passes) and @failed == old @failed + Int(not passes)
 
-  // What's shown as a repair is the text of one that was suggested for this pair.
+  // What's shown as a repair is the text of this comparison's.
   claim before Report.add_detail(_, label, text) {
-    label != "repair" or any repairs.suggest(source, written) returned some(repair) {
-      source == original and written == translation and text == quote(repair.text)
-    }
+    label != "repair" or (comparison.remedy is :repair(repair) and text == quote(repair.text))
   }
 
-  outcome = review.review(original, translation)
+  Comparison { original, outcome, remedy, .. } = comparison
   if outcome.fault is some(fault) {
-    @add_fault(form, fault)
+    @add_failure(form, explain.describe_fault(fault))
   } else {
     @passed += 1
     if outcome.warnings.is_empty() { return }
@@ -161,15 +70,12 @@ fn Report.check_messages(
     @add_heading(form, "warning", explain.describe_warning(warning))
   }
 
-  var suggested = if outcome.fault is none { none } else { repairs.suggest(original, translation) }
-  if entry.flags.other_format() is some(flag)
-      and (suggested is not none or outcome.has_ambiguity()) {
+  if remedy is :withheld(flag) {
     @add_heading(form, "warning", explain.describe_sharing(flag))
-    suggested = none
   }
 
   // She may hand a repair in without checking again, so it comes with its own warnings.
-  if suggested is some(repair) {
+  if remedy is :repair(repair) {
     for warning in review.review(original, repair).warnings {
       @add_heading(form, "warning", "in the repair, {explain.describe_warning(warning)}")
     }
@@ -180,12 +86,12 @@ fn Report.check_messages(
     @add_detail("arguments", quote(original.message.format.with_numbers()))
   }
 
-  if suggested is some(repair) { @add_detail("repair", quote(repair.text)) }
+  if remedy is :repair(repair) { @add_detail("repair", quote(repair.text)) }
 
   @findings.add("\n")
 }
 
-fn Report.check_form(edit self, entry: Entry, form: Form) {
+fn Report.check_form(edit self, entry: Entry, standing: Standing, form: Form) {
   // It's counted once, as passed or as failed.
   claim @passed >= old @passed and @failed >= old @failed
   claim @passed + @failed == old @passed + old @failed + 1
@@ -193,7 +99,7 @@ fn Report.check_form(edit self, entry: Entry, form: Form) {
   // It passes just when both messages were accepted, and their review found no fault.
   claim (@failed == old @failed) == found_no_fault()
   claim if @failed == old @failed {
-    any parse_original(asked) returned original {
+    any verdicts.parse_original(asked) returned original {
       asked == entry and any compare.parse_message(text) returned translation {
         text == form.text and review.review(original, translation).fault is none
       }
@@ -201,28 +107,23 @@ fn Report.check_form(edit self, entry: Entry, form: Form) {
   }
 
   claim @failed > old @failed or is_intact(entry, form)
+  claim before Report.add_detail(_, label, _) { label != "repair" or standing is not :shared(_) }
 
-  // A shared entry is never offered a repair.
-  claim before Report.add_detail(_, label, _) { label != "repair" or not entry.flags.is_shared() }
-
-  original = parse_original(entry) catch fault {
-    @failed += 1
-    @add_heading(form, "error", "in the original, {explain.describe_fault(fault)}")
-    if entry.plural is not none { @add_detail("singular", quote(entry.singular)) }
-    @add_pair(entry, form)
-    @add_detail("advice", "tell the programmer, who can mend it or mark it no-c-format")
-    @findings.add("\n")
-    return
+  match verdicts.judge(entry, standing, form) {
+    :faulty_original(fault) => {
+      @add_failure(form, "in the original, {explain.describe_fault(fault)}")
+      if entry.plural is not none { @add_detail("singular", quote(entry.singular)) }
+      @add_pair(entry, form)
+      @add_detail("advice", "tell the programmer, who can mend it or mark it no-c-format")
+      @findings.add("\n")
+    }
+    :faulty_form(fault) => {
+      @add_failure(form, explain.describe_fault(fault))
+      @add_pair(entry, form)
+      @findings.add("\n")
+    }
+    :compared(comparison) => @add_comparison(entry, form, comparison)
   }
-
-  translation = parse_form(entry, form) catch fault {
-    @add_fault(form, fault)
-    @add_pair(entry, form)
-    @findings.add("\n")
-    return
-  }
-
-  @check_messages(entry, form, original, translation)
 }
 
 fn Report.check_entry(edit self, entry: Entry) {
@@ -230,19 +131,22 @@ fn Report.check_entry(edit self, entry: Entry) {
   claim @failed >= old @failed + count_broken(entry)
   claim (@failed == old @failed) == found_no_fault()
 
-  if entry.is_header() { return }
+  // A shared entry is never offered a repair.
+  claim before Report.add_detail(_, label, _) { label != "repair" or not entry.flags.is_shared() }
 
-  if not entry.is_translated() {
-    @untranslated += 1
-  } else if not entry.flags.is_printf() {
-    @not_printf += 1
-  } else {
-    spec failed_before = @failed
-    for index, form in entry.forms {
-      invariant @failed
-        >= failed_before + entry.forms[..index].count(form => not is_intact(entry, form))
+  standing = Standing.of(entry)
+  match standing {
+    :header => {}
+    :untranslated => @untranslated += 1
+    :not_printf => @not_printf += 1
+    :shared(_) | :printf_only => {
+      spec failed_before = @failed
+      for index, form in entry.forms {
+        invariant @failed
+          >= failed_before + entry.forms[..index].count(done => not is_intact(entry, done))
 
-      @check_form(entry, form)
+        @check_form(entry, standing, form)
+      }
     }
   }
 }
