@@ -194,5 +194,5 @@ pub fn find(file_name: Str, entries: [Entry], edit mode: Mode) -> List<Change> {
 // Returns what's printed once the changes have been saved.
 pub fn listing(file_name: Str, changes: [Change]) -> Text {
   lines = changes.map(change => "{file_name}:{change.form.line}: fixed: {quote(change.text)}\n")
-  if lines.is_empty() { "" } else { lines.join("") + "\n" }
+  lines.join("") + "\n"
 }

@@ -3,15 +3,15 @@
 // Checks the translations in gettext PO files, and prints a report on each file. With --fix or
 // --ask, it first writes numbers into the files' placeholders, and saves the files that it changed.
 import cli
-import file_changes { Snapshot }
 import io
 import printf
 import system
 import ./asking
-import ./catalog { Catalog, Entry }
+import ./catalog { Entry }
 import ./fixes { Mode }
 import ./report { Report }
 import ./rewrite
+import ./storage { BadFile, read_catalog, save_catalog }
 import ./verdicts
 
 // Checks the translations in PO files for placeholders that would crash or garble a program.
@@ -36,79 +36,9 @@ const some_failed: u8 = 1
 const bad_file: u8 = 2
 const lost_output: u8 = 3
 
-type BadFile { message: Text }
-
-fn read_catalog(file: cli.File) -> Catalog {
-  claim if succeeds {
-    any io.read_text(path, _) returned text { path == file.path() and text == result.text }
-  }
-
-  text = io.read_text(file.path()) catch e { fail BadFile { message: e.unquoted() } }
-  Catalog.new(text) catch e {
-    fail BadFile { message: "{file.text()}:{e.line}: {e.message}" }
-  }
-}
-
-// A pipe can't be read a second time, and has no editor to change it.
-fn has_changed(file: cli.File, source: Catalog) -> Bool {
-  stat = io.stat(file.path()) else return true
-  stat.kind is :file and io.read(file.path()) != source.text.bytes
-}
-
-// Fails with `changed` unless the file still holds `from`.
-fn replace_catalog(file: cli.File, from: Catalog, to: Catalog) {
-  claim if succeeds { Snapshot.replace_if_unchanged returned _ }
-  claim before Snapshot.replace_if_unchanged(seen, path, bytes) {
-    seen.bytes is some(held)
-      and held == from.text.bytes
-      and path == file.path()
-      and bytes == to.text.bytes
-  }
-
-  Snapshot { bytes: copy from.text.bytes }.replace_if_unchanged(file.path(), to.text)
-}
-
-// The disk can fail a save once the new file is in place. Returns false if that may have been left.
-fn undo_save(file: cli.File, source: Catalog, changed: Catalog) -> Bool {
-  {
-    if has_changed(file, source) { replace_catalog(file, changed, source) }
-  } catch _ {
-    return false
-  }
-
-  true
-}
-
-fn save_catalog(file: cli.File, source: Catalog, changed: Catalog) {
-  // It writes the new text over the old, or else puts the old one back.
-  claim if succeeds { replace_catalog(file, source, changed) returned _ }
-  claim before replace_catalog(target, from, to) {
-    target == file and ((from, to) == (source, changed) or (from, to) == (changed, source))
-  }
-
-  replace_catalog(file, source, changed) catch e {
-    is_as_it_was = e.reason is :changed | :invalid or undo_save(file, source, changed)
-    outcome = if is_as_it_was { "nothing was saved" } else { "it may hold the new numbers anyway" }
-    fail BadFile { message: "{e.unquoted()}; {outcome}" }
-  }
-}
-
-// If she has edited the file while she was being asked, a report on what was read would mislead.
-fn check_unchanged(file: cli.File, source: Catalog) {
-  {
-    if has_changed(file, source) { fail io.error(file.path(), :changed) }
-  } catch e {
-    fail BadFile { message: "{e.unquoted()}; nothing was saved" }
-  }
-}
-
-// Every name for a file gives the same path. A pipe may have none, but it's only read once.
-fn real_path(file: cli.File) -> Text {
-  io.real_path(file.path()) catch _ { file.text() }
-}
-
-// Returns the entries that the file holds once any fixes have been saved.
-fn final_entries(file: cli.File, edit mode: Mode) -> List<Entry> {
+// Reads the file. With --fix or --ask, it then asks any questions, saves the new numbers and lists
+// them. Returns the entries that the file holds in the end.
+fn read_and_fix(file: cli.File, edit mode: Mode) -> List<Entry> {
   // What's saved is the file as it was read, with just the changes that were found for it.
   claim before save_catalog(target, from, to) {
     target == file
@@ -139,12 +69,12 @@ fn final_entries(file: cli.File, edit mode: Mode) -> List<Entry> {
 
   source = read_catalog(file)
   if mode is :check { return source.entries }
-  if edit mode is :ask(session) { session.real_path = real_path(file) }
+  if edit mode is :ask(session) { session.real_path = storage.real_path(file) }
 
   file_name = printf.replace_control_chars(file.text())
   changes = fixes.find(file_name, source.entries, edit mode)
   if changes.is_empty() {
-    check_unchanged(file, source)
+    storage.check_unchanged(file, source)
     return source.entries
   }
 
@@ -156,17 +86,15 @@ fn final_entries(file: cli.File, edit mode: Mode) -> List<Entry> {
 
 // Whether the file was read, and none of its translations has a wrong type or has lost its text.
 spec fn is_cleared(file: cli.File) -> Bool {
-  any final_entries(asked, _) returned entries {
-    asked == file and verdicts.all_are_intact(entries)
-  }
+  any read_and_fix(asked, _) returned entries { asked == file and verdicts.all_are_intact(entries) }
 }
 
 fn check_file(file: cli.File, is_quiet: Bool, edit mode: Mode) -> u8 {
-  claim if succeeds { result <= 2 and (result == 2) == (final_entries failed _) }
+  claim if succeeds { result <= 2 and (result == 2) == (read_and_fix failed _) }
 
   // The code is that of the report on this file's entries, and that report was printed.
   claim if succeeds and result != 2 {
-    any final_entries(asked, _) returned entries {
+    any read_and_fix(asked, _) returned entries {
       asked == file
         and any Report.new(_, checked, _) returned findings {
           checked == entries
@@ -180,7 +108,7 @@ fn check_file(file: cli.File, is_quiet: Bool, edit mode: Mode) -> u8 {
   claim if succeeds and result == 0 { is_cleared(file) }
   claim old mode is :ask(_) or (mode == old mode and io.read_stdin_line never called)
 
-  entries = final_entries(file, edit mode) catch BadFile(e) {
+  entries = read_and_fix(file, edit mode) catch BadFile(e) {
     return io.report(bad_file, "placeholders: {system.unquoted_line(e.message)}")
   }
 
@@ -216,9 +144,9 @@ fn check_files(files: Files, is_quiet: Bool, first_mode: Mode) -> u8 {
 }
 
 // Files are written in just one way, and only with an option.
-claim never uses files except [files.read, replace_catalog]
-claim never uses replace_catalog except [save_catalog]
-claim never uses save_catalog except [final_entries]
+claim never uses files except [files.read, storage.replace_catalog]
+claim never uses storage.replace_catalog except [save_catalog]
+claim never uses save_catalog except [read_and_fix]
 
 claim before save_catalog(_, _, _) {
   any cli.read<Options>(_, _, _, _, _) returned options { options.fix or options.ask }
