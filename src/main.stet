@@ -9,6 +9,7 @@ import system
 import ./asking
 import ./catalog { Entry }
 import ./fixes { Mode }
+import ./memory { FileNames, Memory }
 import ./report { Report }
 import ./rewrite
 import ./storage { BadFile, read_catalog, save_catalog }
@@ -27,7 +28,7 @@ type Files = List<cli.File> where it.size > 0, "name at least one PO file"
 Options is cli.Cli { files as "FILE", quiet as "-q --quiet" }
 
 fn Options.mode(self) -> Mode {
-  if @ask { :ask(fixes.Session {}) } else if @fix { :fix } else { :check }
+  if @ask { :ask(Memory.new()) } else if @fix { :fix } else { :check }
 }
 
 // A run's exit code is the highest of its files'.
@@ -69,10 +70,13 @@ fn read_and_fix(file: cli.File, edit mode: Mode) -> List<Entry> {
 
   source = read_catalog(file)
   if mode is :check { return source.entries }
-  if edit mode is :ask(session) { session.real_path = storage.real_path(file) }
 
-  file_name = printf.replace_control_chars(file.text())
-  changes = fixes.find(file_name, source.entries, edit mode)
+  names = FileNames {
+    shown: printf.replace_control_chars(file.text()),
+    real_path: if mode is :ask(_) { storage.real_path(file) } else { none },
+  }
+
+  changes = fixes.find(names, source.entries, edit mode)
   if changes.is_empty() {
     storage.check_unchanged(file, source)
     return source.entries
@@ -80,7 +84,7 @@ fn read_and_fix(file: cli.File, edit mode: Mode) -> List<Entry> {
 
   changed = rewrite.apply(source, changes)
   save_catalog(file, source, changed)
-  io.write_stdout(fixes.listing(file_name, changes))
+  io.write_stdout(fixes.listing(names.shown, changes))
   changed.entries
 }
 
