@@ -22,6 +22,8 @@ fn renumber(
   take comparison: Comparison,
   edit mode: Mode,
 ) -> Message? {
+  proved require comparison.has_valid_remedy()
+
   spec original = (old comparison).original
   spec translation = (old comparison).translation
   claim if succeeds and result is some(numbered) {
@@ -66,11 +68,14 @@ fn new_text(
   // It's this form that was numbered, against this entry's original.
   claim if succeeds and result is some(text) {
     any renumber(_, _, _, compared, _) returned some(made) {
-      made.text == text
-        and compared.translation.text == form.text
-        and any verdicts.parse_original(asked) returned read {
-          asked == entry and read == compared.original
-        }
+      made.text == text and compared.is_of(entry, form)
+    }
+  }
+
+  // Without --ask, its text is that of the repair that was suggested for it.
+  claim if succeeds and result is some(text) and old mode is not :ask(_) {
+    any renumber(_, _, _, compared, _) returned some(made) {
+      made.text == text and compared.is_of(entry, form) and compared.was_suggested(made)
     }
   }
 

@@ -12,6 +12,8 @@ pub spec fn is_valid_numbering(
   translation: Message,
   numbered: Message,
 ) -> Bool {
+  opaque  // Most proofs only hand this fact on, and get lost if they look inside it.
+
   review.review(original, numbered).fault is none
     and wording.differs_only_in_numbers(numbered.text, translation.text)
 }

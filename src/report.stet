@@ -107,7 +107,17 @@ fn Report.check_form(edit self, entry: Entry, standing: Standing, form: Form) {
   }
 
   claim @failed > old @failed or is_intact(entry, form)
-  claim before Report.add_detail(_, label, _) { label != "repair" or standing is not :shared(_) }
+
+  // What's shown as a repair was suggested for this form, and its entry isn't shared.
+  claim before Report.add_detail(_, label, text) {
+    label != "repair" or any verdicts.judge(_, _, _) returned :compared(pair) {
+      pair.is_of(entry, form)
+        and pair.remedy is :repair(repair)
+        and pair.was_suggested(repair)
+        and text == quote(repair.text)
+        and standing is not :shared(_)
+    }
+  }
 
   match verdicts.judge(entry, standing, form) {
     :faulty_original(fault) => {

@@ -55,19 +55,29 @@ fn remedy(standing: Standing, original: Original, translation: Message, outcome:
 }
 
 // A translation and its original, and what came of comparing them.
-pub type Comparison {
-  pub readonly original: Original,
-  pub readonly translation: Message,
-  pub readonly outcome: Review,
-  pub readonly remedy: Remedy,
+pub data Comparison { original: Original, translation: Message, outcome: Review, remedy: Remedy }
+
+// Whether it's this form that was compared, with this entry's original.
+pub spec fn Comparison.is_of(self, entry: Entry, form: Form) -> Bool {
+  @translation.text == form.text
+    and any parse_original(asked) returned read { asked == entry and read == @original }
 }
-  claim @outcome == review.review(@original, @translation)
-  claim if @remedy is :repair(repair) {
-    repairs.is_valid_numbering(@original, @translation, repair)
-      and not matching.has_open_choice(
-        @original.message.format.placeholders, @translation.format.placeholders,
-      )
+
+// Whether this repair was suggested for these very messages.
+pub spec fn Comparison.was_suggested(self, repair: Message) -> Bool {
+  any repairs.suggest(against, about) returned some(made) {
+    against == @original and about == @translation and made == repair
   }
+}
+
+// Whether any repair passes the check in her wording, and makes no choice that's hers.
+pub spec fn Comparison.has_valid_remedy(self) -> Bool {
+  sources = @original.message.format.placeholders
+  if @remedy is :repair(repair) {
+    repairs.is_valid_numbering(@original, @translation, repair)
+      and not matching.has_open_choice(sources, @translation.format.placeholders)
+  }
+}
 
 // A form fails in the first two cases, since it can't be compared with its original.
 pub type Verdict = faulty_original(Fault) | faulty_form(Fault) | compared(Comparison)
@@ -148,23 +158,21 @@ pub spec fn found_no_fault() -> Bool {
 
 pub fn judge(entry: Entry, standing: Standing, form: Form) -> Verdict {
   // It passes just when both messages were accepted, and their review found no fault.
-  spec passes = result is :compared(comparison) and comparison.outcome.fault is none
+  spec passes = result is :compared(pair) and pair.outcome.fault is none
   claim passes == found_no_fault()
 
   // The harm, apart from the review: a form that passes has garbled nothing and lost nothing.
   claim if passes { is_intact(entry, form) }
 
-  // It's this form that was compared, with this entry's original.
-  claim if result is :compared(comparison) {
-    comparison.translation.text == form.text
-      and any parse_original(asked) returned read { asked == entry and read == comparison.original }
+  claim if result is :compared(pair) {
+    pair.is_of(entry, form) and pair.outcome == review.review(pair.original, pair.translation)
   }
 
+  claim if result is :compared(pair) { pair.has_valid_remedy() }
+
   // A repair is the one that was suggested for this pair, and a shared entry is never offered one.
-  claim if result is :compared(comparison) and comparison.remedy is :repair(repair) {
-    standing is not :shared(_) and any repairs.suggest(against, about) returned some(made) {
-      against == comparison.original and about == comparison.translation and made == repair
-    }
+  claim if result is :compared(pair) and pair.remedy is :repair(repair) {
+    pair.was_suggested(repair) and standing is not :shared(_)
   }
 
   original = parse_original(entry) catch fault { return :faulty_original(fault) }
