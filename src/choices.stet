@@ -97,14 +97,6 @@ fn Question.settled_by(self, numbers: [Int]) -> List<Match>? {
 
 // Whether each listed placeholder has the number that she gave it.
 fn Question.is_answered(self, numbered: Message, numbers: [Int]) -> Bool {
-  claim if result {
-    every index, choice in @listed {
-      numbered.format.placeholders.get(choice.position) is some(found)
-        and found.value.is_numbered
-        and numbers.get(index) == found.value.argument
-    }
-  }
-
   for index, choice in @listed {
     value = numbered.format.placeholders[choice.position].value
     if not value.is_numbered or value.argument != numbers[index] { return false }

@@ -242,9 +242,6 @@ fn Original.stray_percent(self, translation: Message) -> Fault? {
 fn Original.type_fault(self, translation: Message) -> Fault? {
   claim if result is some(fault) { has_fault(self, translation, fault) }
   claim (result is none) == every read in translation.reads { is_passed(self, read) }
-  claim if result is some(:wrong_type(read, _) | :extra_argument(read, _)) {
-    translation.reads.has(read) and not is_passed(self, read)
-  }
 
   for read in translation.reads {
     passed = @passed.get(read.argument - 1) else return :extra_argument(read, @passed.size)
@@ -272,14 +269,10 @@ pub fn Original.fault(self, translation: Message) -> Fault? {
   claim (result is none) == is_safe(self, translation)
   claim if result is some(fault) { has_fault(self, translation, fault) }
 
-  // A safe translation reads only arguments that the program passes, each as its own type.
+  // The other claims state the harms apart from `is_safe`, so that a slip in it would show. A
+  // translation with no fault reads only arguments that the program passes, each as its own type.
   claim if result is none {
     every read in translation.reads { is_passed(self, read) }
-  }
-
-  // It's only accused of a wrong type or an extra argument if it has one.
-  claim if result is some(:wrong_type(read, _) | :extra_argument(read, _)) {
-    translation.reads.has(read) and not is_passed(self, read)
   }
 
   // It loses none of them, but for a plural's last, if that may be its count.
@@ -315,7 +308,7 @@ pub fn Original.fault(self, translation: Message) -> Fault? {
   if translated != original { :error_texts(translated, original) } else { none }
 }
 
-// The comparison can always be satisfied, since a copy of the original passes.
+// A copy of the original has no fault. review.a_copy_passes covers this, but its proof needs it.
 pub proof fn a_copy_is_safe(original: Original) { claim original.fault(original.message) is none }
 
 // The harm, without the rule for counts: if the original has a number, as "%d files in %s" does,

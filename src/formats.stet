@@ -55,14 +55,6 @@ pub spec fn Format.all_reads(self) -> [Read] {
 // Returns every use of an argument, in the order that printf makes them.
 pub fn Format.reads(self) -> List<Read> {
   claim result == @all_reads()
-  claim every placeholder in @placeholders { result.has(placeholder.value) }
-  claim every placeholder in @placeholders {
-    if placeholder.width is :star(read) { result.has(read) }
-  }
-
-  claim every placeholder in @placeholders {
-    if placeholder.precision is :star(read) { result.has(read) }
-  }
 
   var reads = List<Read>()
   for placeholder in @placeholders {

@@ -109,7 +109,9 @@ fn check_file(file: cli.File, is_quiet: Bool, edit mode: Mode) -> u8 {
     }
   }
 
+  // The harm, apart from the report: a file with a broken translation never gets the code 0.
   claim if succeeds and result == 0 { is_cleared(file) }
+
   claim old mode is :ask(_) or (mode == old mode and io.read_stdin_line never called)
 
   entries = read_and_fix(file, edit mode) catch BadFile(e) {

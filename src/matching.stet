@@ -453,7 +453,7 @@ pub fn find_matches(original: [Placeholder], translation: [Placeholder]) -> List
     every matched in matches { matched.is_fair(original, translation) }
   }
 
-  // So it never makes a choice that's hers.
+  // The harm, apart from what makes a match fair: it never makes a choice that's hers.
   claim if result is some(matches) and has_open_choice(original, translation) {
     any matched in matches { matched.candidates.size > 1 }
   }

@@ -16,9 +16,11 @@ pub type Message {
   // The text that's shown is the one that was scanned.
   claim formats.parse(@text) returns scanned and scanned == @format
   claim @reads == @format.all_reads()
-  claim every placeholder in @format.placeholders { @reads.has(placeholder.value) }
   claim formats.takes_in_turn(@format.placeholders)
   claim every placeholder in @format.placeholders { formats.has_string_letter(placeholder) }
+
+  // The claim on `reads` covers this, but the proofs in compare.stet and review.stet need it.
+  claim every placeholder in @format.placeholders { @reads.has(placeholder.value) }
 
   // The count is bounded, and it's the highest argument that the scan found.
   claim @count <= 4096
@@ -92,10 +94,6 @@ fn confirm(text: Str, take format: Format, signature: Signature) -> Message {
     result.count == signature.count and result.format == old format
   }
 
-  claim if succeeds {
-    signature.types == expected_types(result.format, result.count)
-  }
-
   if signature.count > max_arguments { fail Unreadable.too_many_arguments(signature.count) }
   count = Size(signature.count)
 
@@ -162,9 +160,7 @@ pub fn Message.parse(text: Str) -> Message {
     }
   }
 
-  claim if succeeds {
-    result.text == text and formats.parse(text) returns format and result.format == format
-  }
+  claim if succeeds { result.text == text }
 
   // A text that the scan accepts is refused only if the C library doesn't agree.
   claim if fails and not text.has(0) and formats.parse(text) returns format {

@@ -106,6 +106,7 @@ fn Report.check_form(edit self, entry: Entry, standing: Standing, form: Form) {
     }
   }
 
+  // The harm, apart from the review: a form that's broken is counted as a failure.
   claim @failed > old @failed or is_intact(entry, form)
 
   // What's shown as a repair was suggested for this form, and its entry isn't shared.
@@ -165,7 +166,8 @@ pub fn Report.new(file_name: Str, entries: [Entry], is_quiet: Bool) -> Report {
   // Every form of every entry is counted once, and as a failure if it isn't intact.
   claim result.passed + result.failed == entries.sum(entry => forms_to_check(entry).size)
   claim result.failed >= entries.sum(entry => count_broken(entry))
-  claim result.failed >= 0
+
+  // The harm, apart from the counting: a report with no failure has let nothing broken through.
   claim result.failed > 0 or all_are_intact(entries)
 
   // There's a failure just when a message was refused, or a review found a fault.

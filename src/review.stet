@@ -111,6 +111,8 @@ fn matches_for(original: Original, translation: Message) -> List<Match> {
 }
 
 pub fn review(original: Original, translation: Message) -> Review {
+  // The harm, apart from the rules below: what passes reads each argument as the type that's
+  // passed.
   claim if result.fault is none {
     every read in translation.reads { compare.is_passed(original, read) }
   }
@@ -163,6 +165,8 @@ pub fn review(original: Original, translation: Message) -> Review {
 // The whole check can be satisfied, since a copy of the original passes.
 pub proof fn a_copy_passes(original: Original) {
   claim review(original, original.message).fault is none
+
+  compare.a_copy_is_safe(original)
 }
 
 // A translation that passes always has matches.
