@@ -29,9 +29,8 @@ None.
 - A number in the wrong place is shown in place of any mismatch with the original, even mixed numbering or a stray percent sign. A message that can't be read, or a macro that gettext won't expand, still comes first.
 - Types are C's own, so `%d` and `%u` differ, as do `%ld` and `%lld`. `%d` and `%i` are the same, as are `%u` and `%x`.
 - A `*` has to stay with the same value, and as a width or a precision, as in the original.
-- Each form of a plural is compared with `msgid_plural`, which `msgid` mustn't contradict.
+- A plural's `msgid` mustn't take an argument as another type than `msgid_plural` does.
 - An empty form beside a filled one gets no warning and no repair with its error. A form of only blanks isn't empty, and an entry whose forms are all empty is untranslated.
-- Dropping or raising a string's precision, as in `%s` for `%.4s`, gets just a warning, since real translations often do it harmlessly.
 - A repair is shown with any warnings that it would get itself.
 - `%n` never passes, and `%m` has to appear as often as in the original.
 - A placeholder or a `%m` with the space flag, as in `50% der` or `50% mehr`, fails as a stray percent sign unless the original uses that flag.

@@ -1,6 +1,6 @@
 // These tests run the real main on a simulated machine, with the real C library. They cover the
 // command line and the exit codes, and end_to_end/ has a file for each of the other subjects.
-import server/scenarios { CommandResult, run_command, start_command, write_file }
+import server/scenarios { CommandResult, read_file, run_command, start_command, write_file }
 import ./end_to_end/helpers { pair }
 
 const good = """
@@ -34,6 +34,27 @@ test "the sample gives the report that's kept beside it" with scenarios {
     write_file("samples/de.po", sample)
     expect run_command("samples/de.po")
       == CommandResult { exit_code: 1, stdout: sample_report.utf8_lossy() }
+  })
+}
+
+const readme: [u8] = embed "../README.md"
+
+test "README.md's examples print what it shows, and leave the sample alone" with scenarios {
+  examples = readme.utf8_lossy().lines().filter_map(line => Text(try line.strip_prefix("    ")))
+  with_tool(() => {
+    write_file("samples/de.po", sample)
+    var printed = ""
+    for line in examples {
+      match line.words().list() {
+        ["stet", "build"] => {}
+        ["cp", from, to] => write_file(to, read_file(from) else panic("there's no such file"))
+        ["tmp/main", ..] => printed = run_command(line.trim_prefix("tmp/main "), "2 3\n").stdout
+        else => expect printed.contains("{line}\n")
+      }
+    }
+
+    expect printed.ends_with("tmp/de.po: 5 passed, 1 failed\n")
+    expect read_file("samples/de.po") == sample.utf8_lossy()
   })
 }
 
