@@ -1,4 +1,4 @@
-// Decides which of a catalog's translations get new numbers.
+// Collects the changes that --fix and --ask write: each verdict's repair, and her answers.
 import io
 import ./asking
 import ./catalog { Entry, Form }
